@@ -1,0 +1,22 @@
+# Notes
+
+## Open questions
+- **What is the lowest precision that "stays clean"?** Rounding can be lucky, so 3 bits may pass
+  where 4 bits fail. The answer given is the lowest that passes along with every finer one. A lucky
+  pass below it shows in the table, and is never recommended.
+- **What does a triangle flip against?** Against the way that most of the given triangles wind
+  (clockwise on a tie), and not against its own given shape. So a triangle that's backward in the
+  file already fails, and a mesh that mixes windings on purpose can't pass.
+- **Does a triangle that collapses to no area fail a precision?** Not by itself. It hasn't flipped,
+  and it covers nothing, so it only matters if it leaves a crack.
+- **How does the display's hardware round?** Taken to be to the nearest step, with ties to even.
+
+## Rules that must always hold
+1. A sample on an edge shared by two properly adjoining triangles belongs to exactly one of them.
+2. A precision passes if every visible sample is covered once and no triangle flips, and only then.
+3. The order of the triangles never affects the verdict.
+4. The precision that I'm told stays clean passes, so does every finer one, and the next one down
+   doesn't, or wasn't tested.
+5. The fault map shows what really happens at each sample, and never hides a fault.
+6. Every triangle that flips or doubles a sample is named, and so are those that border a crack.
+7. A file with a mistake in it is refused, and never gets a verdict.
