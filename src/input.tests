@@ -1,0 +1,63 @@
+import ./fixtures { all_visible, triangle }
+
+const three_vertices = "bits 2\nvertex 0 0\nvertex 8 -1\nvertex 3 8\n"
+
+test "a mesh is read" {
+  expect parse_mesh("{three_vertices}triangle 2 0 1\n")
+    == Mesh { bits: 2, triangles: [triangle((3, 8), (0, 0), (8, -1))], vertex_numbers: [[2, 0, 1]] }
+}
+
+test "an outline is read at its own precision" {
+  expect parse_outline("display 3 2\nbits 1\ncorner 0 0\ncorner 6 0\ncorner 6 4\ncorner 0 4")
+    == all_visible(3, 2)
+}
+
+test "comments, blank lines, tabs, CR LF and a byte-order mark are allowed" {
+  untidy =
+    "\u{feff}# left eye\r\n\r\nbits 2 # Q.2\r\n vertex\t0  0\r\nvertex 8 -1\r\nvertex +3 8#\r\n"
+  expect parse_mesh("{untidy}triangle 0 1 2") == parse_mesh("{three_vertices}triangle 0 1 2")
+}
+
+test "a wrong line of a mesh is refused" {
+  (line, reason) = each(
+    ("triangle 0 1 3", "there's no vertex 3 above this line (the first is 0)"),
+    ("triangle -1 1 2", "there's no vertex -1 above this line (the first is 0)"),
+    ("triangle 0 1 2 0", "expected triangle A B C"),
+    ("vertex 1", "expected vertex X Y"),
+    ("vertex 1.5 2", "expected only 64-bit integers after the first word"),
+    ("vertex 1 99999999999999999999", "expected only 64-bit integers after the first word"),
+    ("vertex 0 4194305", "a coordinate is more than 1,048,576 pixels from the origin"),
+    ("bits 2", "there's already a bits line"),
+    ("corner 1 2", "a line of a mesh starts with bits, vertex or triangle"),
+  )
+  expect parse_mesh("{three_vertices}{line}\n") fails Mistake { line: 5, message: reason }
+}
+
+test "a mesh has to give its precision first" {
+  expect parse_mesh("") fails Mistake { line: none, message: "there's no bits line" }
+  expect parse_mesh("vertex 0 0\nbits 2") fails Mistake {
+    line: 1,
+    message: "a bits line has to come before the first vertex",
+  }
+
+  expect parse_mesh(each("bits 33", "bits -1")) fails Mistake {
+    line: 1,
+    message: "bits has to be from 0 to 32",
+  }
+}
+
+test "a wrong outline is refused" {
+  corners = "bits 0\ncorner 10 10\ncorner 20 10\n"
+  bad_side = "each side of the display has to be from 1 to 16,384 pixels"
+  (text, line, reason): (Text, Int?, Text) = each(
+    ("display 0 4", 1, bad_side),
+    ("display 4 16385", 1, bad_side),
+    ("display 4", 1, "expected display WIDTH HEIGHT"),
+    ("display 4 4\ndisplay 4 4", 2, "there's already a display line"),
+    ("vertex 1 2", 1, "a line of an outline starts with display, bits or corner"),
+    ("{corners}corner 10 20", none, "there's no display line"),
+    ("display 30 30\n{corners}", none, "an outline needs at least 3 corners"),
+    ("display 4 4\n{corners}corner 10 20", none, "no sample of the display is inside the outline"),
+  )
+  expect parse_outline(text) fails Mistake { line, message: reason }
+}
