@@ -1,0 +1,31 @@
+// The parts of the printed report.
+import ./precision { Bits }
+import ./sweep { Sweep }
+import ./trial { Trial }
+
+fn bits_text(bits: Bits) -> Text { bits.with_noun("bit") }
+
+// The counts have room for every sample of the largest display.
+fn table_line(bits: Str, counts: [Text], result: Str) -> Text {
+  "{bits.pad_start(4)}{counts.map(count => count.pad_start(13)).join("")}  {result}\n"
+}
+
+pub fn trial_table(trials: [Trial]) -> Text {
+  var text = table_line("bits", ["cracked", "doubled", "flipped", "collapsed"], "result")
+  for trial in trials {
+    counts = [trial.cracked, trial.doubled, trial.flipped, trial.collapsed]
+    result = if trial.passes() { "pass" } else { "FAIL" }
+    text.add(table_line("{trial.bits}", counts.map(count => count.with_commas()), result))
+  }
+
+  text
+}
+
+pub fn verdict(sweep: Sweep) -> Text {
+  answer = match sweep.lowest_clean {
+    some(bits) => bits_text(bits)
+    none => "none, since the mesh fails as given"
+  }
+
+  "Lowest tested precision that stays clean: {answer}\n"
+}
