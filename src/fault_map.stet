@@ -4,7 +4,6 @@ import ./outline { Outline, is_visible }
 import ./raster { Display, Position, Span, columns_of, rows_of, sample }
 
 // A visible sample is cracked if no triangle covers it, and doubled if two or more do.
-// The cases go from the least to the most in need of attention.
 pub type State = hidden | clean | doubled | cracked
 
 pub data FaultMap { display: Display, rows: List<List<State>> }

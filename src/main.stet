@@ -8,6 +8,7 @@ import ./input
 import ./precision { Bits }
 import ./report
 import ./sweep
+import ./trial
 
 // Checks that a mesh covers every visible pixel exactly once, at its own precision and at each
 // coarser one. Exits with 0 if they all pass, and with 1 if any fails.
@@ -15,10 +16,11 @@ data Options {
   mesh: cli.File,
   outline: cli.File,
   down_to: Bits = 0,  // the coarsest precision to test, in bits after the binary point
-}
+  explain: Bits?,  // the precision to map (by default the finest that fails, or else the coarsest)
+} where (explain else down_to) >= down_to, "--explain is coarser than --down-to"
 
 Options is cli.Cli {
-  mesh as "MESH", outline as "OUTLINE", down_to as "--down-to BITS"
+  mesh as "MESH", outline as "OUTLINE", down_to as "--down-to BITS", explain as "--explain BITS"
 }
 
 // The ways that a run can end without a verdict. Each one holds the message for the user.
@@ -32,7 +34,7 @@ fn load<T: Owned>(file: cli.File, parse: fn([u8]) -> T fails input.Mistake) -> T
   }
 }
 
-fn require_in_reach(option: Str, bits: Bits, mesh: input.Mesh) {
+fn refuse_if_finer(option: Str, bits: Bits, mesh: input.Mesh) {
   if bits > mesh.bits {
     fail Failure.bad_input("{option} {bits} is finer than the mesh, which has bits {mesh.bits}")
   }
@@ -42,10 +44,17 @@ fn require_in_reach(option: Str, bits: Bits, mesh: input.Mesh) {
 fn run(options: Options) -> Bool {
   mesh = load(options.mesh, input.parse_mesh)
   outline = load(options.outline, input.parse_outline)
-  require_in_reach("--down-to", options.down_to, mesh)
+  refuse_if_finer("--down-to", options.down_to, mesh)
+  if options.explain is some(bits) { refuse_if_finer("--explain", bits, mesh) }
 
   results = sweep.run(outline, mesh.triangles, mesh.bits, options.down_to)
-  sections = [report.trial_table(results.trials), report.verdict(results)]
+  explained = options.explain else results.first_failure else options.down_to
+  rendering = trial.render(outline, mesh.triangles, explained)
+  sections = [
+    report.trial_table(results.trials),
+    report.fault_map(rendering),
+    report.verdict(results),
+  ]
   io.with_stdout(add => add(sections.join("\n"))) catch e {
     fail Failure.write_failed("the report is incomplete: {e.text()}")
   }

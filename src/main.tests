@@ -23,6 +23,15 @@ test "the whole report on a T-junction" with scenarios {
        1            0            0            0            0  pass
        0            2            0            0            0  FAIL
 
+    Fault map at 0 bits (29 visible samples)
+    +--------+
+    |......  |
+    |..C.... |
+    |....C...|
+    |........|
+    +--------+
+    One character for each pixel: . clean, C cracked, D doubled
+
     Lowest tested precision that stays clean: 1 bit
 
     """
@@ -47,6 +56,18 @@ test "a mesh that fails as given has no clean precision" with scenarios {
   })
 }
 
+test "the map is of the finest failure, or else the coarsest pass, unless one is chosen"
+    with scenarios {
+  with_tool(() => {
+    write_file("empty", "bits 3\n")
+    expect run_command("empty outline").stdout.contains("Fault map at 3 bits")
+    expect run_command("mesh outline --down-to 1").stdout.contains("Fault map at 1 bit")
+
+    chosen = run_command("mesh outline --explain 2")
+    expect chosen.exit_code == 1 and chosen.stdout.contains("Fault map at 2 bits")
+  })
+}
+
 test "bad input gets a message and no verdict" with scenarios {
   with_tool(() => {
     write_file("empty", "")
@@ -57,6 +78,9 @@ test "bad input gets a message and no verdict" with scenarios {
     expect run_command("mesh outline --down-to 3")
       == refusal("--down-to 3 is finer than the mesh, which has bits 2")
     expect run_command("mesh outline --down-to -1").exit_code == 2
+    expect run_command("mesh outline --explain 3")
+      == refusal("--explain 3 is finer than the mesh, which has bits 2")
+    expect run_command("mesh outline --explain 0 --down-to 1").stderr.contains("is coarser than")
     expect run_command("mesh").exit_code == 2
   })
 }

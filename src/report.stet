@@ -1,7 +1,8 @@
 // The parts of the printed report.
 import ./precision { Bits }
 import ./sweep { Sweep }
-import ./trial { Trial }
+import ./text_map
+import ./trial { Rendering, Trial }
 
 fn bits_text(bits: Bits) -> Text { bits.with_noun("bit") }
 
@@ -19,6 +20,13 @@ pub fn trial_table(trials: [Trial]) -> Text {
   }
 
   text
+}
+
+pub fn fault_map(rendering: Rendering) -> Text {
+  map = rendering.map
+  visible = map.display.width * map.display.height - map.count(:hidden)
+  "Fault map at {bits_text(rendering.bits)} ({visible.with_noun("visible sample")})\n"
+    + text_map.draw(map)
 }
 
 pub fn verdict(sweep: Sweep) -> Text {
