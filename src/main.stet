@@ -4,6 +4,7 @@
 import cli
 import io
 import system
+import ./blame
 import ./input
 import ./precision { Bits }
 import ./report
@@ -16,7 +17,7 @@ data Options {
   mesh: cli.File,
   outline: cli.File,
   down_to: Bits = 0,  // the coarsest precision to test, in bits after the binary point
-  explain: Bits?,  // the precision to map (by default the finest that fails, or else the coarsest)
+  explain: Bits?,     // the precision to show in detail (by default the finest that fails)
 } where (explain else down_to) >= down_to, "--explain is coarser than --down-to"
 
 Options is cli.Cli {
@@ -53,6 +54,7 @@ fn run(options: Options) -> Bool {
   sections = [
     report.trial_table(results.trials),
     report.fault_map(rendering),
+    report.culprits(blame.find(rendering), mesh, explained),
     report.verdict(results),
   ]
   io.with_stdout(add => add(sections.join("\n"))) catch e {

@@ -32,6 +32,9 @@ test "the whole report on a T-junction" with scenarios {
     +--------+
     One character for each pixel: . clean, C cracked, D doubled
 
+    Triangles responsible at 0 bits
+      none
+
     Lowest tested precision that stays clean: 1 bit
 
     """
@@ -65,6 +68,20 @@ test "the map is of the finest failure, or else the coarsest pass, unless one is
 
     chosen = run_command("mesh outline --explain 2")
     expect chosen.exit_code == 1 and chosen.stdout.contains("Fault map at 2 bits")
+  })
+}
+
+test "the triangles in a fold are named with their vertices" with scenarios {
+  with_tool(() => {
+    write_file("folded", concat([junction_mesh, "vertex 6 0\nvertex 0 6\ntriangle 0 6 5\n"]))
+    expected = """
+      Triangles responsible at 2 bits
+        triangle 1 (0 4 3) covers 1 doubled sample, at (0, 0)
+        triangle 3 (0 6 5) is flipped
+        triangle 3 (0 6 5) covers 1 doubled sample, at (0, 0)
+
+      """
+    expect run_command("folded outline").stdout.contains(expected)
   })
 }
 

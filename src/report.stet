@@ -1,4 +1,6 @@
 // The parts of the printed report.
+import ./blame { Finding, Offense, Samples }
+import ./input { Mesh }
 import ./precision { Bits }
 import ./sweep { Sweep }
 import ./text_map
@@ -27,6 +29,29 @@ pub fn fault_map(rendering: Rendering) -> Text {
   visible = map.display.width * map.display.height - map.count(:hidden)
   "Fault map at {bits_text(rendering.bits)} ({visible.with_noun("visible sample")})\n"
     + text_map.draw(map)
+}
+
+fn samples_text(samples: Samples, kind: Str) -> Text {
+  place = if samples.count == 1 { "at" } else { "the first at" }
+  "{samples.count.with_noun("{kind} sample")}, {place} ({samples.column}, {samples.row})"
+}
+
+fn offense_text(offense: Offense) -> Text {
+  match offense {
+    :flips => "is flipped"
+    :overlaps(samples) => "covers {samples_text(samples, "doubled")}"
+  }
+}
+
+pub fn culprits(findings: [Finding], mesh: Mesh, bits: Bits) -> Text {
+  var text = "Triangles responsible at {bits_text(bits)}\n"
+  for finding in findings {
+    [a, b, c] = mesh.vertex_numbers[finding.triangle]
+    text.add("  triangle {finding.triangle} ({a} {b} {c}) {offense_text(finding.offense)}\n")
+  }
+
+  if findings.is_empty() { text.add("  none\n") }
+  text
 }
 
 pub fn verdict(sweep: Sweep) -> Text {
