@@ -1,7 +1,7 @@
 // Finds the triangles that are responsible for a rendering's faults.
 import ./fault_map { FaultMap, State }
-import ./geometry { Triangle }
-import ./raster { Position, Span, columns_of, rows_of }
+import ./geometry { Coordinate, Edge, Triangle, pixel }
+import ./raster { Position, Side, Span, centers_between, columns_of, rows_of }
 import ./trial { Rendering, is_flipped }
 
 // Some faulty samples: how many there are, and the first of them in reading order.
@@ -9,7 +9,9 @@ pub data Samples { count: Int, column: Int, row: Int }
 
 pub type Offense =
   | flips
-  | overlaps(Samples)  // It covers these doubled samples.
+  | overlaps(Samples)                // It covers these doubled samples.
+  | open_edge(corner: Int, Samples)  // Its edge from this corner to the next borders these cracks.
+  | collapses(Samples)               // It has no area left, and these cracks are where it was.
 
 pub data Finding { triangle: Int, offense: Offense }
 
@@ -40,18 +42,72 @@ fn samples_under(triangle: Triangle, map: FaultMap, state: State) -> Samples? {
   find_samples(map, state, rows, row => columns_of(triangle, row, map.display.width))
 }
 
-// The findings are in the order of their triangles. Every triangle over a doubled sample is named,
-// since picking one of them would depend on that order.
-pub fn find(rendering: Rendering) -> List<Finding> {
+// The cracked samples on an edge's outer side that are within a pixel of it, in both x and y.
+// That's the distance between neighboring samples, and more than rounding can move an edge.
+fn cracks_beside(edge: Edge, map: FaultMap) -> Samples? {
+  Edge { from, to } = edge
+  rows = within_a_pixel(from.y, to.y, map.display.height)
+  columns = within_a_pixel(from.x, to.x, map.display.width)
+  reach = i128((to.x - from.x).abs() + (to.y - from.y).abs()) * pixel
+  outward = edge.reversed()
+  find_samples(map, :cracked, rows, row => {
+    columns.clip(outward, row, outward.threshold()).clip(edge, row, -reach)
+  })
+}
+
+fn within_a_pixel(one_end: Coordinate, other_end: Coordinate, side: Side) -> Span {
+  centers_between(min(one_end, other_end) - pixel, max(one_end, other_end) + pixel, side)
+}
+
+// Two triangles that adjoin properly have the same edge, in opposite directions. No crack can open
+// between them, so only an edge whose reverse isn't in this set is to blame for one.
+fn all_edges(triangles: [Triangle]) -> Set<Edge> {
+  var edges = Set<Edge>()
+  for triangle in triangles {
+    if triangle.turn() != :flat { edges.extend(triangle.edges()) }
+  }
+
+  edges
+}
+
+// What a triangle did to cause cracks. `given` is its shape before it was rounded.
+fn crack_offenses(
+  triangle: Triangle,
+  given: Triangle,
+  edges: Set<Edge>,
+  map: FaultMap,
+) -> List<Offense> {
+  var offenses = List<Offense>()
+  if triangle.turn() == :flat {
+    if samples_under(given, map, :cracked) is some(samples) { offenses.push(:collapses(samples)) }
+    return offenses
+  }
+
+  for corner, edge in triangle.edges() {
+    if not edges.has(edge.reversed()) and cracks_beside(edge, map) is some(samples) {
+      offenses.push(:open_edge(corner, samples))
+    }
+  }
+
+  offenses
+}
+
+// `mesh` is what the rendering was rounded from. The findings are in the order of their triangles.
+// Every triangle over a doubled sample is named, since picking one would depend on that order.
+pub fn find(mesh: [Triangle], rendering: Rendering) -> List<Finding> {
+  map = rendering.map
+  edges: Set<Edge>? = if map.count(:cracked) > 0 { all_edges(rendering.triangles) } else { none }
+
   var findings = List<Finding>()
   for number, triangle in rendering.triangles {
-    if is_flipped(triangle, rendering.winding) {
-      findings.push(Finding { triangle: number, offense: :flips })
+    var offenses = List<Offense>()
+    if is_flipped(triangle, rendering.winding) { offenses.push(:flips) }
+    if samples_under(triangle, map, :doubled) is some(samples) { offenses.push(:overlaps(samples)) }
+    if edges is some(all) {
+      offenses.append(crack_offenses(triangle, mesh[number], all, map))
     }
 
-    if samples_under(triangle, rendering.map, :doubled) is some(samples) {
-      findings.push(Finding { triangle: number, offense: :overlaps(samples) })
-    }
+    for offense in offenses { findings.push(Finding { triangle: number, offense }) }
   }
 
   findings

@@ -54,7 +54,7 @@ fn run(options: Options) -> Bool {
   sections = [
     report.trial_table(results.trials),
     report.fault_map(rendering),
-    report.culprits(blame.find(rendering), mesh, explained),
+    report.culprits(blame.find(mesh.triangles, rendering), mesh, explained),
     report.verdict(results),
   ]
   io.with_stdout(add => add(sections.join("\n"))) catch e {

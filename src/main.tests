@@ -33,7 +33,9 @@ test "the whole report on a T-junction" with scenarios {
     One character for each pixel: . clean, C cracked, D doubled
 
     Triangles responsible at 0 bits
-      none
+      triangle 0 (0 1 2) has an open edge 2-0 beside 2 cracked samples, the first at (2, 1)
+      triangle 1 (0 4 3) has an open edge 0-4 beside 1 cracked sample, at (2, 1)
+      triangle 2 (4 2 3) has an open edge 4-2 beside 2 cracked samples, the first at (2, 1)
 
     Lowest tested precision that stays clean: 1 bit
 

@@ -36,10 +36,15 @@ fn samples_text(samples: Samples, kind: Str) -> Text {
   "{samples.count.with_noun("{kind} sample")}, {place} ({samples.column}, {samples.row})"
 }
 
-fn offense_text(offense: Offense) -> Text {
+fn offense_text(offense: Offense, vertices: [Int; 3]) -> Text {
   match offense {
     :flips => "is flipped"
     :overlaps(samples) => "covers {samples_text(samples, "doubled")}"
+    :open_edge(corner, samples) => {
+      edge = "{vertices[corner]}-{vertices[(corner + 1) % 3]}"
+      "has an open edge {edge} beside {samples_text(samples, "cracked")}"
+    }
+    :collapses(samples) => "collapses and leaves {samples_text(samples, "cracked")}"
   }
 }
 
@@ -47,7 +52,8 @@ pub fn culprits(findings: [Finding], mesh: Mesh, bits: Bits) -> Text {
   var text = "Triangles responsible at {bits_text(bits)}\n"
   for finding in findings {
     [a, b, c] = mesh.vertex_numbers[finding.triangle]
-    text.add("  triangle {finding.triangle} ({a} {b} {c}) {offense_text(finding.offense)}\n")
+    offense = offense_text(finding.offense, [a, b, c])
+    text.add("  triangle {finding.triangle} ({a} {b} {c}) {offense}\n")
   }
 
   if findings.is_empty() { text.add("  none\n") }
