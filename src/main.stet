@@ -6,6 +6,7 @@ import io
 import system
 import ./blame
 import ./input
+import ./picture
 import ./precision { Bits }
 import ./report
 import ./sweep
@@ -18,13 +19,18 @@ data Options {
   outline: cli.File,
   down_to: Bits = 0,  // the coarsest precision to test, in bits after the binary point
   explain: Bits?,     // the precision to show in detail (by default the finest that fails)
+  map: cli.File?,     // save that precision's fault map as a PNG, with a pixel for each sample
 } where (explain else down_to) >= down_to, "--explain is coarser than --down-to"
 
 Options is cli.Cli {
-  mesh as "MESH", outline as "OUTLINE", down_to as "--down-to BITS", explain as "--explain BITS"
+  mesh as "MESH",
+  outline as "OUTLINE",
+  down_to as "--down-to BITS",
+  explain as "--explain BITS",
+  map as "--map FILE"
 }
 
-// The ways that a run can end without a verdict. Each one holds the message for the user.
+// The ways that a run can go wrong. Each one holds the message for the user.
 type Failure = bad_input(Text) | write_failed(Text)
 
 fn load<T: Owned>(file: cli.File, parse: fn([u8]) -> T fails input.Mistake) -> T {
@@ -41,16 +47,37 @@ fn refuse_if_finer(option: Str, bits: Bits, mesh: input.Mesh) {
   }
 }
 
+fn refuse_if_input(map: cli.File, options: Options) {
+  for source in [options.mesh, options.outline] {
+    is_input = io.is_same_file(map.path(), source.path()) catch e {
+      fail Failure.bad_input("{e.unquoted()}")
+    }
+
+    if is_input {
+      fail Failure.bad_input("--map would overwrite {source.text()}")
+    }
+  }
+}
+
+fn save_picture(file: cli.File, rendering: trial.Rendering) {
+  io.save(file.path(), picture.draw(rendering)) catch e {
+    fail Failure.write_failed("the map wasn't saved: {e.unquoted()}")
+  }
+}
+
 // Returns whether every tested precision passed.
 fn run(options: Options) -> Bool {
   mesh = load(options.mesh, input.parse_mesh)
   outline = load(options.outline, input.parse_outline)
   refuse_if_finer("--down-to", options.down_to, mesh)
   if options.explain is some(bits) { refuse_if_finer("--explain", bits, mesh) }
+  if options.map is some(file) { refuse_if_input(file, options) }
 
   results = sweep.run(outline, mesh.triangles, mesh.bits, options.down_to)
   explained = options.explain else results.first_failure else options.down_to
   rendering = trial.render(outline, mesh.triangles, explained)
+  if options.map is some(file) { save_picture(file, rendering) }
+
   sections = [
     report.trial_table(results.trials),
     report.fault_map(rendering),

@@ -1,5 +1,5 @@
 // These tests run the real main on a simulated machine.
-import server/scenarios { CommandResult, run_command, start_command, write_file }
+import server/scenarios { CommandResult, read_file_bytes, run_command, start_command, write_file }
 
 const junction_mesh: [u8] = embed "../examples/t-junction.mesh"
 const junction_outline: [u8] = embed "../examples/t-junction.outline"
@@ -84,6 +84,23 @@ test "the triangles in a fold are named with their vertices" with scenarios {
 
       """
     expect run_command("folded outline").stdout.contains(expected)
+  })
+}
+
+test "--map saves a picture, and changes nothing in the report" with scenarios {
+  with_tool(() => {
+    expect run_command("mesh outline --map faults.png") == run_command("mesh outline")
+    expect read_file_bytes("faults.png") is some(saved) and saved[1..4] == "PNG".bytes
+  })
+}
+
+test "--map never overwrites an input, and says when it can't save" with scenarios {
+  with_tool(() => {
+    expect run_command("mesh outline --map ./mesh") == refusal("--map would overwrite mesh")
+    expect run_command("mesh outline --map outline") == refusal("--map would overwrite outline")
+
+    unsaved = run_command("mesh outline --map absent/faults.png")
+    expect unsaved.exit_code == 3 and unsaved.stderr.contains("the map wasn't saved")
   })
 }
 

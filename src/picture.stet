@@ -1,0 +1,86 @@
+// Draws a fault map as a picture, with one pixel for each sample.
+//
+// One pixel is hard to spot in a large picture, so the tile around each fault is tinted too.
+import ./fault_map { State }
+import ./geometry { pixel }
+import ./png { Color }
+import ./trial { Rendering, is_flipped }
+
+const tiles_on_the_longer_side = 96
+
+// What a tile holds. If it holds several, the last of these decides its tint.
+type Tint = plain | doubled | cracked | flipped
+
+table Ink     | color: Color {
+  hidden      | [12, 12, 16]
+  clean       | [64, 68, 76]
+  doubled     | [80, 240, 255]
+  cracked     | [255, 225, 60]
+  near_double | [24, 90, 170]
+  near_crack  | [180, 60, 24]
+  near_flip   | [190, 40, 190]
+}
+
+// A tint never paints over a fault.
+table ink(state: State, tint: Tint) -> Ink {
+  :cracked          | _        => :cracked
+  :doubled          | _        => :doubled
+  :hidden           | :plain   => :hidden
+  :clean            | :plain   => :clean
+  :hidden or :clean | :doubled => :near_double
+  :hidden or :clean | :cracked => :near_crack
+  :hidden or :clean | :flipped => :near_flip
+}
+
+type Tiles { size: Int, across: Int, tints: List<Tint> }
+
+fn Tiles.index(self, column: Int, row: Int) -> Int { row / @size * @across + column / @size }
+
+fn Tiles.mark(edit self, column: Int, row: Int, tint: Tint) {
+  at = @index(column, row)
+  if Int(tint) > Int(@tints[at]) { @tints[at] = tint }
+}
+
+fn tint_tiles(rendering: Rendering) -> Tiles {
+  display = rendering.map.display
+  size = max(display.width, display.height).ceil_div(tiles_on_the_longer_side)
+  across = display.width.ceil_div(size)
+  var tiles = Tiles {
+    size,
+    across,
+    tints: List.filled(across * display.height.ceil_div(size), Tint.plain),
+  }
+
+  for row, states in rendering.map.rows {
+    for column, state in states {
+      if state == :cracked { tiles.mark(column, row, :cracked) }
+      if state == :doubled { tiles.mark(column, row, :doubled) }
+    }
+  }
+
+  // A flipped triangle is often too thin to cover a sample, so it's marked at its corners.
+  for triangle in rendering.triangles {
+    if not is_flipped(triangle, rendering.winding) { continue }
+    for corner in [triangle.a, triangle.b, triangle.c] {
+      (column, row) = (corner.x.floor_div(pixel), corner.y.floor_div(pixel))
+      if 0 <= column < display.width and 0 <= row < display.height {
+        tiles.mark(column, row, :flipped)
+      }
+    }
+  }
+
+  tiles
+}
+
+fn ink_rows(rendering: Rendering) -> List<List<u8>> {
+  tiles = tint_tiles(rendering)
+  rows = rendering.map.rows
+  List.filled_by(rows.size, row => List.filled_by(rows[row].size, column => {
+    u8(Int(ink(rows[row][column], tiles.tints[tiles.index(column, row)])))
+  }))
+}
+
+// Returns the bytes of a PNG file.
+pub fn draw(rendering: Rendering) -> List<u8> {
+  png.encode(Ink.all.map(each => each.color), ink_rows(rendering))
+}
