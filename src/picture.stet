@@ -2,8 +2,9 @@
 //
 // One pixel is hard to spot in a large picture, so the tile around each fault is tinted too.
 import ./fault_map { State }
-import ./geometry { pixel }
+import ./geometry { Triangle, pixel }
 import ./png { Color }
+import ./raster { Display, Span, columns_of, rows_of }
 import ./trial { Rendering, is_flipped }
 
 const tiles_on_the_longer_side = 96
@@ -14,12 +15,16 @@ type Tint = plain | doubled | cracked | flipped
 table Ink     | color: Color {
   hidden      | [12, 12, 16]
   clean       | [64, 68, 76]
+  mesh_line   | [104, 110, 122]
   doubled     | [80, 240, 255]
   cracked     | [255, 225, 60]
   near_double | [24, 90, 170]
   near_crack  | [180, 60, 24]
   near_flip   | [190, 40, 190]
 }
+
+// Its place in the palette.
+fn Ink.index(self) -> u8 { u8(Int(self)) }
 
 // A tint never paints over a fault.
 table ink(state: State, tint: Tint) -> Ink {
@@ -75,9 +80,30 @@ fn tint_tiles(rendering: Rendering) -> Tiles {
 fn ink_rows(rendering: Rendering) -> List<List<u8>> {
   tiles = tint_tiles(rendering)
   rows = rendering.map.rows
-  List.filled_by(rows.size, row => List.filled_by(rows[row].size, column => {
-    u8(Int(ink(rows[row][column], tiles.tints[tiles.index(column, row)])))
+  var inks = List.filled_by(rows.size, row => List.filled_by(rows[row].size, column => {
+    ink(rows[row][column], tiles.tints[tiles.index(column, row)]).index()
   }))
+
+  for triangle in rendering.triangles { trace_edges(edit inks, triangle, rendering.map.display) }
+  inks
+}
+
+// Draws a triangle's top and left edges. Its neighbors draw the others.
+fn trace_edges(edit inks: List<List<u8>>, triangle: Triangle, display: Display) {
+  rows = rows_of(triangle, display)
+  var above = Span { from: 0, to: 0 }
+  for row in rows.from..rows.to {
+    columns = columns_of(triangle, row, display.width)
+    for column in columns.from..columns.to {
+      // Where the row above stops just short, the neighbor on the right has drawn its left edge.
+      is_on_edge = column == columns.from or not (above.has(column) or above.has(column - 1))
+      if is_on_edge and inks[row][column] == Ink.clean.index() {
+        inks[row][column] = Ink.mesh_line.index()
+      }
+    }
+
+    above = columns
+  }
 }
 
 // Returns the bytes of a PNG file.
