@@ -17,6 +17,24 @@
 3. The order of the triangles never affects the verdict.
 4. The precision that I'm told stays clean passes, so does every finer one, and the next one down
    doesn't, or wasn't tested.
-5. The fault map shows what really happens at each sample, and never hides a fault.
+5. The fault map shows what really happens at each sample, and never hides a faulty one.
 6. Every triangle that flips or doubles a sample is named, and so are those that border a crack.
 7. A file with a mistake in it is refused, and never gets a verdict.
+
+## Other rules
+- Each precision is rounded from the given mesh, and never from the precision before it.
+- The outline is never rounded, since it stands for the lens and not for the hardware.
+- A sample is visible if the outline winds around it at all, in either direction. One that's on the
+  outline is visible on its top and left sides.
+- An outline with no visible sample is refused, since any mesh would pass. A mesh with no triangles
+  is accepted, and is all cracks.
+- A flip fails a precision even outside the visible area. A flipped triangle isn't culled, so it
+  still covers its samples.
+- Every triangle over a doubled sample is named. For a crack, a triangle is named if the crack is
+  within a pixel of one of its open edges, on the outer side, or if it collapsed where the crack is.
+  A crack that's far from every triangle has nobody named.
+- In a shrunken text map, one faulty sample marks its whole block. Flips are listed, and aren't on
+  the text map. In the picture, a flipped triangle's corners are marked only if they're on the display.
+- `--down-to` or `--explain` is refused if it's finer than the mesh, `--explain` if it's coarser than
+  `--down-to`, and `--map` if it names one of the inputs.
+- The spec gives no limits. Those in README.md keep the arithmetic exact and the map in memory.
