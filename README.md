@@ -88,10 +88,11 @@ For every mesh and outline, once they've been read:
 
 ## What's only tested
 
-- Against a slow model that shares no code, on generated meshes: that ties go to the top and left,
-  that each corner is rounded, which winding a mesh has, the counts in the table, that just the
-  triangles that flip or double a sample are named for it, and that some triangle is named for each
-  crack that rounding opened or that's next to a covered sample.
+- Against a slow model that shares no code, on generated meshes: that samples are at the centers of
+  pixels, that ties go to the top and left, that each corner is rounded, which winding a mesh has,
+  the counts in the table, that just the triangles that flip or double a sample are named for it,
+  and that some triangle is named for each crack that rounding opened or that's next to a covered
+  sample.
 - By examples: which edges are named for a crack, reading the files and joining the outline's
   corners, the printed report and its map, the PNG, and the exit codes.
 - A script runs the largest display, and a mesh of half a million triangles.

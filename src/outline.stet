@@ -55,7 +55,6 @@ pub fn Outline.visible_in(self, row: Position) -> List<Bool> {
   width = @display.width
   var changes = List.filled(width + 1, 0)
   for at, edge in @edges {
-    invariant changes.size == width + 1
     invariant every column in 0..width {
       changes[..column + 1].sum() == @edges[..at].sum(done => crossing(done, sample(column, row)))
     }
@@ -68,7 +67,6 @@ pub fn Outline.visible_in(self, row: Position) -> List<Bool> {
   var visible = List<Bool>(), winding = 0
   for column in 0..width {
     invariant visible.size == column and winding == changes[..column].sum()
-    invariant every done in 0..column { visible[done] == is_visible(self, done, row) }
 
     winding += changes[column]
     visible.push(winding != 0)

@@ -84,6 +84,8 @@ proof fn covers_only_its_own_rows(triangle: Triangle, point: Point) {
   claim if triangle.covers(point) { top(triangle) <= point.y <= bottom(triangle) }
 
   Triangle { a, b, c } = triangle
+
+  // A covered point is a weighted average of the corners.
   edge_tests_are_weights(a, b, c, point)
   weighted_offsets(
     cross(b, c, point),
