@@ -6,10 +6,11 @@ import io
 import system
 import ./blame
 import ./input
+import ./outline { Outline }
 import ./picture
 import ./precision { Bits }
 import ./report
-import ./sweep
+import ./sweep { is_lowest_clean, stays_clean }
 import ./trial
 
 // Checks that a mesh covers every visible pixel exactly once, at its own precision and at each
@@ -65,13 +66,22 @@ fn save_picture(file: cli.File, rendering: trial.Rendering) {
   }
 }
 
-// Returns whether every tested precision passed.
-fn run(options: Options) -> Bool {
-  mesh = load(options.mesh, input.parse_mesh)
-  outline = load(options.outline, input.parse_outline)
-  refuse_if_finer("--down-to", options.down_to, mesh)
-  if options.explain is some(bits) { refuse_if_finer("--explain", bits, mesh) }
-  if options.map is some(file) { refuse_if_input(file, options) }
+// Whether the output ends by giving the lowest precision that really stays clean.
+spec fn has_printed_verdict(mesh: input.Mesh, outline: Outline, coarsest: Bits) -> Bool {
+  io.printed() is some(output) and any answer: Bits? {
+    is_lowest_clean(answer, outline, mesh.triangles, mesh.bits, coarsest)
+      and output.ends_with(report.verdict_line(answer))
+  }
+}
+
+// Prints the report, and returns whether every tested precision passed.
+fn judge(mesh: input.Mesh, outline: Outline, options: Options) -> Bool {
+  require options.down_to <= mesh.bits
+  claim if succeeds {
+    result == stays_clean(outline, mesh.triangles, mesh.bits, options.down_to)
+  }
+
+  claim if succeeds { has_printed_verdict(mesh, outline, options.down_to) }
 
   results = sweep.run(outline, mesh.triangles, mesh.bits, options.down_to)
   explained = options.explain else results.first_failure else options.down_to
@@ -91,12 +101,42 @@ fn run(options: Options) -> Bool {
   results.first_failure is none
 }
 
+// Returns whether every tested precision passed.
+fn run(options: Options) -> Bool {
+  mesh = load(options.mesh, input.parse_mesh)
+  outline = load(options.outline, input.parse_outline)
+  refuse_if_finer("--down-to", options.down_to, mesh)
+  if options.explain is some(bits) { refuse_if_finer("--explain", bits, mesh) }
+  if options.map is some(file) { refuse_if_input(file, options) }
+
+  judge(mesh, outline, options)
+}
+
 // Prints the message on standard error, with any control characters escaped, and returns the code.
 fn report_error(exit_code: u8, message: Str) -> u8 {
   io.report(exit_code, "pixel-once: {system.unquoted_line(message)}")
 }
 
 fn main() -> u8 {
+  // Whenever it exits with 0 or 1, both files were accepted, and the verdict on them is right.
+  claim if cli.read<Options> never failed and result < 2 {
+    any cli.read<Options>(_, _, _, _, _) returned options {
+      any io.read(mesh_path, _) returned mesh_text {
+        any io.read(outline_path, _) returned outline_text {
+          mesh_path == options.mesh.path()
+            and outline_path == options.outline.path()
+            and input.parse_mesh(mesh_text) returns mesh
+            and input.parse_outline(outline_text) returns outline
+            and (result == 0) == stays_clean(outline, mesh.triangles, mesh.bits, options.down_to)
+            and has_printed_verdict(mesh, outline, options.down_to)
+        }
+      }
+    }
+  }
+
+  // Bad input never gets a verdict, or any other part of the report.
+  claim if cli.read<Options> never failed and result == 2 { io.printed() == [] }
+
   options = cli.read<Options>("pixel-once") catch e { return cli.report(e) }
   all_passed = run(options) catch failure {
     return match failure {

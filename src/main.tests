@@ -52,6 +52,21 @@ test "it exits with 0 if every tested precision passes" with scenarios {
   })
 }
 
+test "a lucky pass below a failure changes neither the exit code nor the verdict" with scenarios {
+  with_tool(() => {
+    // Two strips, with a gap from x = 1.5 to 1.75 that closes only at whole pixels.
+    vertices = [0, 6, 7, 16].map(x => "vertex {x} 0\nvertex {x} 4\n").join("")
+    triangles = "triangle 0 2 3\ntriangle 0 3 1\ntriangle 4 6 7\ntriangle 4 7 5\n"
+    write_file("seam", "bits 2\n{vertices}{triangles}")
+    write_file("strip", "display 4 1\nbits 0\ncorner 0 0\ncorner 4 0\ncorner 4 1\ncorner 0 1\n")
+
+    result = run_command("seam strip")
+    expect result.stdout.lines()[1..4].map(line => line.last_bytes(4)) == ["FAIL", "FAIL", "pass"]
+    expect result.exit_code == 1
+    expect result.stdout.ends_with("stays clean: none, since the mesh fails as given\n")
+  })
+}
+
 test "a mesh that fails as given has no clean precision" with scenarios {
   with_tool(() => {
     write_file("empty", "bits 1\n")

@@ -60,7 +60,17 @@ pub fn culprits(findings: [Finding], mesh: Mesh, bits: Bits) -> Text {
   text
 }
 
+pub spec fn verdict_line(answer: Bits?) -> [u8] {
+  "Lowest tested precision that stays clean: ".bytes + match answer {
+    none => "none, since the mesh fails as given\n".bytes
+    some(1) => "1 bit\n".bytes
+    some(bits) => decimal_with_commas(bits) + " bits\n".bytes
+  }
+}
+
 pub fn verdict(sweep: Sweep) -> Text {
+  claim result.bytes == verdict_line(sweep.lowest_clean)
+
   answer = match sweep.lowest_clean {
     some(bits) => bits_text(bits)
     none => "none, since the mesh fails as given"

@@ -15,6 +15,22 @@ pub spec fn stays_clean(outline: Outline, mesh: [Triangle], finest: Bits, bits: 
   every finer in bits..=finest { is_clean(outline, mesh, finer) }
 }
 
+// The right answer stays clean, and the next precision down fails or isn't tested.
+pub spec fn is_lowest_clean(
+  answer: Bits?,
+  outline: Outline,
+  mesh: [Triangle],
+  finest: Bits,
+  coarsest: Bits,
+) -> Bool {
+  match answer {
+    some(bits) => coarsest <= bits <= finest
+      and stays_clean(outline, mesh, finest, bits)
+      and (bits == coarsest or not is_clean(outline, mesh, bits - 1))
+    none => not is_clean(outline, mesh, finest)
+  }
+}
+
 pub fn run(outline: Outline, mesh: [Triangle], finest: Bits, coarsest: Bits) -> Sweep {
   require coarsest <= finest
   claim result.trials.size == finest - coarsest + 1
@@ -22,16 +38,12 @@ pub fn run(outline: Outline, mesh: [Triangle], finest: Bits, coarsest: Bits) -> 
     each.bits == finest - at and each.passes() == is_clean(outline, mesh, each.bits)
   }
 
-  claim match result.lowest_clean {
-    some(bits) => coarsest <= bits <= finest
-      and stays_clean(outline, mesh, finest, bits)
-      and (bits == coarsest or not is_clean(outline, mesh, bits - 1))
-    none => not is_clean(outline, mesh, finest)
-  }
-
+  claim is_lowest_clean(result.lowest_clean, outline, mesh, finest, coarsest)
   claim (result.first_failure is none) == stays_clean(outline, mesh, finest, coarsest)
   claim if result.first_failure is some(bits) {
-    coarsest <= bits <= finest and not is_clean(outline, mesh, bits)
+    coarsest <= bits <= finest
+      and not is_clean(outline, mesh, bits)
+      and (bits == finest or stays_clean(outline, mesh, finest, bits + 1))
   }
 
   trials = List.filled_by(finest - coarsest + 1, at => trial.run(outline, mesh, finest - at))
