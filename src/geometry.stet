@@ -71,8 +71,22 @@ pub fn Triangle.covers(self, point: Point) -> Bool {
   claim if is_inside(self, point, margin: 1) { result }
   claim if result { is_inside(self, point, margin: 0) }
 
+  // A tie goes to the triangle that the point would be in, if it moved a little to the right and
+  // far less down. That's the top-left rule.
+  claim result
+    == (nudged_side(@a, @b, point) != 0
+      and nudged_side(@a, @b, point) == nudged_side(@b, @c, point)
+      and nudged_side(@b, @c, point) == nudged_side(@c, @a, point))
+
   edges = @edges()
   @turn() != :flat and edges[0].admits(point) and edges[1].admits(point) and edges[2].admits(point)
+}
+
+// Which side of the line from p to q a point is on, after that move: 1 for the right hand, and -1
+// for the left. It's 0 only if p and q are the same.
+pub spec fn nudged_side(p: Point, q: Point, point: Point) -> Int {
+  if cross(p, q, point) != 0 { return cross(p, q, point).sign() }
+  if p.y != q.y { (p.y - q.y).sign() } else { (q.x - p.x).sign() }
 }
 
 // A margin of 0 includes the triangle's border, and a margin of 1 leaves it out.

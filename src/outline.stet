@@ -3,9 +3,16 @@ import ./geometry { Edge, Point, cross }
 import ./raster { Display, Position, Span, sample }
 
 pub type Outline { pub readonly display: Display, pub readonly edges: List<Edge> }
+  // The edges make one closed loop.
+  claim every at in 1..@edges.size { @edges[at - 1].to == @edges[at].from }
+  claim @edges.is_empty() or @edges[@edges.size - 1].to == @edges[0].from
 
 // Joins each corner to the next, and the last to the first.
 pub fn Outline.new(display: Display, corners: [Point]) -> Outline {
+  claim result.display == display
+  claim result.edges.size == corners.size
+  claim every at, edge in result.edges { edge.from == corners[at] }
+
   edges = List.filled_by(corners.size, i => {
     Edge { from: corners[i], to: corners[(i + 1) % corners.size] }
   })
@@ -76,5 +83,9 @@ pub fn Outline.visible_in(self, row: Position) -> List<Bool> {
 }
 
 pub fn Outline.shows_anything(self) -> Bool {
+  claim result == any row in 0..@display.height {
+    any column in 0..@display.width { is_visible(self, column, row) }
+  }
+
   @display.height.any_below(row => @visible_in(row).has(true))
 }

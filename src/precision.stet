@@ -13,14 +13,28 @@ pub fn step(bits: Bits) -> Int {
 
 // Converts a number of steps, as a file gives it. Returns none if that's too far from the origin.
 pub fn coordinate(steps: Int, bits: Bits) -> Coordinate? {
+  claim (result is none) == (steps.abs() > max_reach * (1 << bits))
+  claim if result is some(value) { value * (1 << bits) == steps * pixel }
+
   Coordinate.of(try steps.checked_mul(step(bits)))
 }
 
-// Rounds to the nearest step, and a tie to the even one.
+// Whether `rounded` is the step that's nearest to a value, or the even one of two that tie.
+pub spec fn rounds_to(value: Int, rounded: Int, bits: Bits) -> Bool {
+  rounded % step(bits) == 0
+    and -step(bits) <= 2 * (rounded - value) <= step(bits)
+    and (if 2 * (rounded - value).abs() == step(bits) { (rounded / step(bits)) % 2 == 0 })
+}
+
+pub spec fn point_rounds_to(point: Point, rounded: Point, bits: Bits) -> Bool {
+  rounds_to(point.x, rounded.x, bits) and rounds_to(point.y, rounded.y, bits)
+}
+
 pub fn snap(value: Coordinate, bits: Bits) -> Coordinate {
-  claim result % step(bits) == 0
-  claim -step(bits) <= 2 * (result - value) <= step(bits)
-  claim if 2 * (result - value).abs() == step(bits) { (result / step(bits)) % 2 == 0 }
+  claim rounds_to(value, result, bits)
+
+  // So a mesh's own precision tests it just as it was given.
+  claim if value % step(bits) == 0 { result == value }
 
   size = step(bits)
   below = value.floor_div(size)
@@ -34,6 +48,11 @@ fn snap_point(point: Point, bits: Bits) -> Point {
 }
 
 pub fn snap_triangle(triangle: Triangle, bits: Bits) -> Triangle {
+  // Each corner is rounded, and keeps its place in the order, so a flip can't be made or hidden.
+  claim point_rounds_to(triangle.a, result.a, bits)
+  claim point_rounds_to(triangle.b, result.b, bits)
+  claim point_rounds_to(triangle.c, result.c, bits)
+
   Triangle {
     a: snap_point(triangle.a, bits),
     b: snap_point(triangle.b, bits),

@@ -20,6 +20,8 @@ pub fn center(position: Position) -> Coordinate { position * pixel + pixel / 2 }
 
 // Each pixel has one sample, at its center.
 pub fn sample(column: Position, row: Position) -> Point {
+  claim 2 * result.x == (2 * column + 1) * pixel and 2 * result.y == (2 * row + 1) * pixel
+
   Point { x: center(column), y: center(row) }
 }
 

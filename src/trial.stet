@@ -1,6 +1,6 @@
 // Tests a mesh at one precision.
-import ./fault_map { FaultMap, cover_count }
-import ./geometry { Triangle, Turn }
+import ./fault_map { FaultMap, cover_count, shows }
+import ./geometry { Triangle, Turn, cross }
 import ./outline { Outline, is_visible }
 import ./precision { Bits, snap_triangle }
 
@@ -12,17 +12,38 @@ pub data Trial { bits: Bits, cracked: Int, doubled: Int, flipped: Int, collapsed
 
 // The way that most of the triangles turn, and clockwise on a tie.
 pub fn winding_of(mesh: [Triangle]) -> Turn {
+  spec lead = mesh.count(each => cross(each.a, each.b, each.c) > 0)
+    - mesh.count(each => cross(each.a, each.b, each.c) < 0)
+  claim result == if lead >= 0 { Turn.clockwise } else { Turn.counterclockwise }
+
+  // If the triangles all wind one way, none of them counts as flipped as given.
+  claim every turn: Turn {
+    if every each in mesh { each.turn() == turn or each.turn() == :flat } {
+      every each in mesh { not is_flipped(each, result) }
+    }
+  }
+
   clockwise = mesh.count(triangle => triangle.turn() == :clockwise)
   counterclockwise = mesh.count(triangle => triangle.turn() == :counterclockwise)
   if counterclockwise > clockwise { :counterclockwise } else { :clockwise }
 }
 
 pub fn is_flipped(triangle: Triangle, winding: Turn) -> Bool {
+  claim if winding == :clockwise { result == (cross(triangle.a, triangle.b, triangle.c) < 0) }
+  claim if winding == :counterclockwise {
+    result == (cross(triangle.a, triangle.b, triangle.c) > 0)
+  }
+
   triangle.turn() != :flat and triangle.turn() != winding
 }
 
 // Every precision is rounded from the given mesh, since rounding twice can give another answer.
 pub fn render(outline: Outline, mesh: [Triangle], bits: Bits) -> Rendering {
+  claim result.bits == bits and result.winding == winding_of(mesh)
+  claim result.triangles == rounded(mesh, bits)
+  claim result.map.display == outline.display
+  claim shows(result.map.rows, outline, result.triangles)
+
   triangles = mesh.map(triangle => snap_triangle(triangle, bits))
   map = fault_map.draw(outline, triangles)
   Rendering { bits, winding: winding_of(mesh), triangles, map }
