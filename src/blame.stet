@@ -60,8 +60,17 @@ fn within_a_pixel(one_end: Coordinate, other_end: Coordinate, side: Side) -> Spa
 }
 
 // Two triangles that adjoin properly have the same edge, in opposite directions. No crack can open
-// between them, so only an edge whose reverse isn't in this set is to blame for one.
+// between them, so only an open edge is to blame for one. A flat triangle covers nothing, so it
+// closes no edge.
+pub spec fn is_open(edge: Edge, triangles: [Triangle]) -> Bool {
+  not any other in triangles {
+    other.turn() != :flat and other.edges().has(Edge { from: edge.to, to: edge.from })
+  }
+}
+
 fn all_edges(triangles: [Triangle]) -> Set<Edge> {
+  claim every edge: Edge { result.has(edge.reversed()) == not is_open(edge, triangles) }
+
   var edges = Set<Edge>()
   for triangle in triangles {
     if triangle.turn() != :flat { edges.extend(triangle.edges()) }

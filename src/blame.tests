@@ -47,3 +47,8 @@ test "a triangle that collapses is blamed for the sample that it had" {
   expect findings_for(4, 4, [triangle((0, 6), (12, 6), (6, 9))])
     == [(0, :collapses(Samples { count: 3, column: 0, row: 1 }))]
 }
+
+test "a flat triangle along an edge doesn't close it" {
+  mesh = [triangle((0, 0), (16, 0), (16, 16)), triangle((0, 0), (16, 16), (8, 8))]
+  expect findings_for(4, 4, mesh) == [(0, :open_edge(2, Samples { count: 5, column: 0, row: 1 }))]
+}

@@ -55,6 +55,14 @@ pub fn Triangle.turn(self) -> Turn {
 // The edges from a to b, from b to c and from c to a. Each is reversed if the triangle turns
 // counterclockwise, so the inside is always on the right hand.
 pub fn Triangle.edges(self) -> [Edge; 3] {
+  // The report names an edge by its place here.
+  spec corners = [@a, @b, @c, @a]
+  claim every at, edge in result {
+    forward = Edge { from: corners[at], to: corners[at + 1] }
+    backward = Edge { from: corners[at + 1], to: corners[at] }
+    edge == if cross(@a, @b, @c) < 0 { backward } else { forward }
+  }
+
   ab = Edge { from: @a, to: @b }
   bc = Edge { from: @b, to: @c }
   ca = Edge { from: @c, to: @a }

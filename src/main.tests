@@ -102,6 +102,24 @@ test "the triangles in a fold are named with their vertices" with scenarios {
   })
 }
 
+test "the open edges of a counterclockwise mesh are named by their own vertices" with scenarios {
+  with_tool(() => {
+    backward = junction_mesh
+      .replace("triangle 0 1 2", "triangle 2 1 0")
+      .replace("triangle 0 4 3", "triangle 3 4 0")
+      .replace("triangle 4 2 3", "triangle 3 2 4")
+    write_file("backward", backward)
+    expected = """
+      Triangles responsible at 0 bits
+        triangle 0 (2 1 0) has an open edge 0-2 beside 2 cracked samples, the first at (2, 1)
+        triangle 1 (3 4 0) has an open edge 4-0 beside 1 cracked sample, at (2, 1)
+        triangle 2 (3 2 4) has an open edge 2-4 beside 2 cracked samples, the first at (2, 1)
+
+      """
+    expect run_command("backward outline").stdout.contains(expected)
+  })
+}
+
 test "--map saves a picture, and changes nothing in the report" with scenarios {
   with_tool(() => {
     expect run_command("mesh outline --map faults.png") == run_command("mesh outline")
