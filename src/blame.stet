@@ -1,6 +1,7 @@
 // Finds the triangles that are responsible for a rendering's faults.
 import ./fault_map { FaultMap, State }
 import ./geometry { Coordinate, Edge, Triangle, pixel }
+import ./guilt { Charge, borders_a_crack, covers_any, is_guilty, is_in_state, is_open }
 import ./raster { Position, Side, Span, centers_between, columns_of, rows_of }
 import ./trial { Rendering, is_flipped }
 
@@ -15,12 +16,42 @@ pub type Offense =
 
 pub data Finding { triangle: Int, offense: Offense }
 
+pub spec fn charge_of(offense: Offense) -> Charge {
+  match offense {
+    :flips => :flips
+    :overlaps(_) => :overlaps
+    :open_edge(corner, _) => :open_edge(corner)
+    :collapses(_) => :collapses
+  }
+}
+
+spec fn is_charged(offenses: [Offense], charge: Charge) -> Bool {
+  any offense in offenses { charge_of(offense) == charge }
+}
+
+pub spec fn is_named(findings: [Finding], number: Int, charge: Charge) -> Bool {
+  any finding in findings {
+    finding.triangle == number and charge_of(finding.offense) == charge
+  }
+}
+
 fn find_samples(
   map: FaultMap,
   state: State,
   rows: Span,
   columns_in: fn(Position) -> Span,
 ) -> Samples? {
+  claim match result {
+    some(first) => rows.has(first.row)
+      and columns_in(first.row).has(first.column)
+      and is_in_state(map, first.column, first.row, state)
+    none => every row in rows.from..rows.to {
+      every column in columns_in(row).from..columns_in(row).to {
+        not is_in_state(map, column, row, state)
+      }
+    }
+  }
+
   var found: Samples? = none
   for row in rows.from..rows.to {
     columns = columns_in(row)
@@ -38,6 +69,8 @@ fn find_samples(
 }
 
 fn samples_under(triangle: Triangle, map: FaultMap, state: State) -> Samples? {
+  claim (result is not none) == covers_any(triangle, map, state)
+
   rows = rows_of(triangle, map.display)
   find_samples(map, state, rows, row => columns_of(triangle, row, map.display.width))
 }
@@ -45,6 +78,8 @@ fn samples_under(triangle: Triangle, map: FaultMap, state: State) -> Samples? {
 // The cracked samples on an edge's outer side that are within a pixel of it, in both x and y.
 // That's the distance between neighboring samples, and more than rounding can move an edge.
 fn cracks_beside(edge: Edge, map: FaultMap) -> Samples? {
+  claim (result is not none) == borders_a_crack(edge, map)
+
   Edge { from, to } = edge
   rows = within_a_pixel(from.y, to.y, map.display.height)
   columns = within_a_pixel(from.x, to.x, map.display.width)
@@ -59,15 +94,7 @@ fn within_a_pixel(one_end: Coordinate, other_end: Coordinate, side: Side) -> Spa
   centers_between(min(one_end, other_end) - pixel, max(one_end, other_end) + pixel, side)
 }
 
-// Two triangles that adjoin properly have the same edge, in opposite directions. No crack can open
-// between them, so only an open edge is to blame for one. A flat triangle covers nothing, so it
-// closes no edge.
-pub spec fn is_open(edge: Edge, triangles: [Triangle]) -> Bool {
-  not any other in triangles {
-    other.turn() != :flat and other.edges().has(Edge { from: edge.to, to: edge.from })
-  }
-}
-
+// An edge is open unless its reverse is in this set.
 fn all_edges(triangles: [Triangle]) -> Set<Edge> {
   claim every edge: Edge { result.has(edge.reversed()) == not is_open(edge, triangles) }
 
@@ -86,6 +113,17 @@ fn crack_offenses(
   edges: Set<Edge>,
   map: FaultMap,
 ) -> List<Offense> {
+  claim every charge: Charge {
+    is_charged(result, charge) == match charge {
+      :flips | :overlaps => false
+      :collapses => triangle.turn() == :flat and covers_any(given, map, :cracked)
+      :open_edge(corner) => triangle.turn() != :flat
+        and triangle.edges().get(corner) is some(edge)
+        and not edges.has(edge.reversed())
+        and borders_a_crack(edge, map)
+    }
+  }
+
   var offenses = List<Offense>()
   if triangle.turn() == :flat {
     if samples_under(given, map, :cracked) is some(samples) { offenses.push(:collapses(samples)) }
@@ -101,14 +139,39 @@ fn crack_offenses(
   offenses
 }
 
+fn add_findings(edit findings: List<Finding>, triangle: Int, offenses: [Offense]) {
+  claim every number: Int {
+    every charge: Charge {
+      is_named(findings, number, charge)
+        == (is_named(old findings, number, charge)
+          or (number == triangle and is_charged(offenses, charge)))
+    }
+  }
+
+  for offense in offenses { findings.push(Finding { triangle, offense }) }
+}
+
 // `mesh` is what the rendering was rounded from. The findings are in the order of their triangles.
 // Every triangle over a doubled sample is named, since picking one would depend on that order.
 pub fn find(mesh: [Triangle], rendering: Rendering) -> List<Finding> {
+  claim every number: Int {
+    every charge: Charge {
+      is_named(result, number, charge) == is_guilty(mesh, rendering, number, charge)
+    }
+  }
+
   map = rendering.map
   edges: Set<Edge>? = if map.count(:cracked) > 0 { all_edges(rendering.triangles) } else { none }
 
   var findings = List<Finding>()
   for number, triangle in rendering.triangles {
+    invariant every other: Int {
+      every charge: Charge {
+        is_named(findings, other, charge)
+          == (other < number and is_guilty(mesh, rendering, other, charge))
+      }
+    }
+
     var offenses = List<Offense>()
     if is_flipped(triangle, rendering.winding) { offenses.push(:flips) }
     if samples_under(triangle, map, :doubled) is some(samples) { offenses.push(:overlaps(samples)) }
@@ -116,7 +179,11 @@ pub fn find(mesh: [Triangle], rendering: Rendering) -> List<Finding> {
       offenses.append(crack_offenses(triangle, mesh[number], all, map))
     }
 
-    for offense in offenses { findings.push(Finding { triangle: number, offense }) }
+    prove every charge: Charge {
+      is_charged(offenses, charge) == is_guilty(mesh, rendering, number, charge)
+    }
+
+    add_findings(edit findings, number, offenses)
   }
 
   findings
