@@ -6,32 +6,52 @@ import random
 import ./blame
 import ./fault_map { State }
 import ./input
+import ./scenes { Precision, Scene, Shape, Spot, mesh_file, whole_pixel }
 import ./sweep
 import ./trial { Trial }
 
-// The model counts in eighths of a pixel.
-type Spot = (Int, Int)
-type Shape = [Spot; 3]
+// A column and a row.
+type Place = (Int, Int)
 
-const side = 6
-const zoom = 1 << 20
-
-fn area(a: Spot, b: Spot, c: Spot) -> Int {
-  a.0 * (b.1 - c.1) + b.0 * (c.1 - a.1) + c.0 * (a.1 - b.1)
+fn area(a: Spot, b: Spot, c: Spot) -> i128 {
+  i128(a.0) * (b.1 - c.1) + i128(b.0) * (c.1 - a.1) + i128(c.0) * (a.1 - b.1)
 }
 
-fn turn(shape: Shape) -> Int { area(shape[0], shape[1], shape[2]).sign() }
+fn sign(value: i128) -> Int {
+  if value > 0 { 1 } else if value < 0 { -1 } else { 0 }
+}
 
-fn contains(shape: Shape, column: Int, row: Int) -> Bool {
-  spot = ((8 * column + 4) * zoom + 1024, (8 * row + 4) * zoom + 1)
-  corners = shape.map(corner => (corner.0 * zoom, corner.1 * zoom))
-  signs = [0, 1, 2].sum(i => area(corners[i], corners[(i + 1) % 3], spot).sign())
-  signs.abs() == 3
+fn turn(shape: Shape) -> Int { sign(area(shape[0], shape[1], shape[2])) }
+
+fn center(place: Place) -> Spot {
+  (place.0 * whole_pixel + whole_pixel / 2, place.1 * whole_pixel + whole_pixel / 2)
+}
+
+// The side of a line that a sample is on, or else that it's moved to.
+fn side(a: Spot, b: Spot, place: Place) -> Int {
+  (x, y) = center(place)
+  for spot in [(x, y), (x + 1, y), (x, y + 1)] {
+    found = sign(area(a, b, spot))
+    if found != 0 { return found }
+  }
+
+  0
+}
+
+fn contains(shape: Shape, place: Place) -> Bool {
+  [a, b, c] = shape
+  (side(a, b, place) + side(b, c, place) + side(c, a, place)).abs() == 3
+}
+
+// Cuts the outline into triangles, and counts those that turn back as negative.
+fn is_inside(corners: [Spot], place: Place) -> Bool {
+  pieces = List.filled_by(corners.size - 2, i => [corners[0], corners[i + 1], corners[i + 2]])
+  pieces.sum(piece => if contains(piece, place) { turn(piece) } else { 0 }) != 0
 }
 
 fn nearest(value: Int, bits: Int) -> Int {
-  step = 8 >> bits
-  multiples = List.filled_by(200, i => i - 100)
+  step = whole_pixel >> bits
+  multiples = [-1, 0, 1].map(offset => value / step + offset)
   best = multiples.min_by(n => ((n * step - value).abs(), n.abs() % 2)) else panic("not empty")
   best * step
 }
@@ -41,131 +61,102 @@ fn at_precision(shape: Shape, bits: Int) -> Shape {
   [corners[0], corners[1], corners[2]]
 }
 
-// A grid of 3 by 3 bent cells, with a few defects, behind a triangular window.
-type Nudge = Int where -7 <= it <= 7
-type Number = Int where 0 <= it < 18
-
-type Defect =
-  | drop(Number)
-  | repeat(Number)
-  | turn_over(Number)
-  | detach(Number, Nudge, Nudge)  // moves one corner away from the neighbors'
-  | split(Number)                 // makes a T-junction
-
-data Scene { nudges: [(Nudge, Nudge); 16], defects: [Defect?; 2], window: [(Nudge, Nudge); 3] }
-
-fn Scene.mesh(self) -> List<Shape> {
-  spots = List.filled_by(16, i => (i % 4 * 20 - 6 + @nudges[i].0, i / 4 * 20 - 6 + @nudges[i].1))
-  var mesh = List<Shape>()
-  for i in [0, 1, 2, 4, 5, 6, 8, 9, 10] {
-    mesh.push([spots[i], spots[i + 1], spots[i + 5]])
-    mesh.push([spots[i], spots[i + 5], spots[i + 4]])
-  }
-
-  for defect in @defects {
-    match defect {
-      none => {}
-      some(:drop(n)) => _ = mesh.remove(n % mesh.size)
-      some(:repeat(n)) => mesh.push(mesh[n % mesh.size])
-      some(:turn_over(n)) => mesh[n % mesh.size].swap(0, 1)
-      some(:detach(n, dx, dy)) => {
-        edit corner = mesh[n % mesh.size][0]
-        corner = (corner.0 + dx, corner.1 + dy)
-      }
-      some(:split(n)) => {
-        [a, b, c] = mesh.remove(n % mesh.size)
-        middle = ((a.0 + b.0) / 2, (a.1 + b.1) / 2)
-        mesh.extend([[a, middle, c], [middle, b, c]])
-      }
-    }
-  }
-
-  mesh
+// In reading order.
+fn visible_places(scene: Scene) -> List<Place> {
+  corners = scene.corners()
+  all = List.filled_by(scene.width * scene.height, i => (i % scene.width, i / scene.width))
+  all.filter(place => is_inside(corners, place))
 }
 
-fn Scene.visible_area(self) -> Shape {
-  [a, b, c] = @window
-  [a, (70 + b.0, b.1), (c.0, 70 + c.1)]
+// What the model makes of a scene at one precision.
+data Drawing {
+  bits: Int,
+  given: List<Shape>,
+  mesh: List<Shape>,
+  rows: List<List<State>>,
+  cracked: List<Place>,
+  doubled: List<Place>,
 }
 
-fn read_mesh(shapes: [Shape]) -> input.Mesh {
-  var text = "bits 3\n"
-  for i, shape in shapes {
-    for (x, y) in shape { text.add("vertex {x} {y}\n") }
-    text.add("triangle {3 * i} {3 * i + 1} {3 * i + 2}\n")
-  }
-
-  input.parse_mesh(text)
-}
-
-fn outline_text(window: Shape) -> Text {
-  "display {side} {side}\nbits 3\n" + window.map(((x, y)) => "corner {x} {y}\n").join("")
-}
-
-fn states(mesh: [Shape], window: Shape) -> List<List<State>> {
-  List.filled_by(side, row => List.filled_by(side, column => {
-    if not contains(window, column, row) { return State.hidden }
-    match mesh.count(shape => contains(shape, column, row)) {
+fn draw(scene: Scene, visible: [Place], bits: Int) -> Drawing {
+  given = scene.mesh()
+  mesh = given.map(shape => at_precision(shape, bits))
+  var rows = List.filled(scene.height, List.filled(scene.width, State.hidden))
+  for place in visible {
+    rows[place.1][place.0] = match mesh.count(shape => contains(shape, place)) {
       0 => State.cracked
       1 => State.clean
       else => State.doubled
     }
-  }))
+  }
+
+  cracked = visible.filter(((x, y)) => rows[y][x] == :cracked)
+  doubled = visible.filter(((x, y)) => rows[y][x] == :doubled)
+  Drawing { bits, given, mesh, rows, cracked, doubled }
 }
 
-fn backward(mesh: [Shape]) -> Int {
-  if mesh.sum(turn) >= 0 { -1 } else { 1 }
+fn Drawing.is_backward(self, shape: Shape) -> Bool {
+  turn(shape) == if @given.sum(turn) >= 0 { -1 } else { 1 }
 }
 
-fn expected_trial(given: [Shape], window: Shape, bits: Int) -> Trial {
-  mesh = given.map(shape => at_precision(shape, bits))
-  all = states(mesh, window).join([])
+fn Drawing.trial(self) -> Trial {
   Trial {
-    bits,
-    cracked: all.count(state => state == :cracked),
-    doubled: all.count(state => state == :doubled),
-    flipped: mesh.count(shape => turn(shape) == backward(given)),
-    collapsed: mesh.count(shape => turn(shape) == 0),
+    bits: @bits,
+    cracked: @cracked.size,
+    doubled: @doubled.size,
+    flipped: @mesh.count(shape => @is_backward(shape)),
+    collapsed: @mesh.count(shape => turn(shape) == 0),
   }
 }
 
-test "every count and the verdict match the model, in any order" (scene: Scene, seed: u8) {
-  given = scene.mesh()
-  trials = [3, 2, 1, 0].map(bits => expected_trial(given, scene.visible_area(), bits))
+fn has_faults(counts: Trial) -> Bool { counts.cracked + counts.doubled + counts.flipped > 0 }
+
+fn lowest_clean(trials: [Trial]) -> Int? {
   var lowest: Int? = none
   for each in trials {
-    if each.cracked + each.doubled + each.flipped > 0 { break }
+    if has_faults(each) { break }
     lowest = each.bits
   }
 
-  var shuffled = copy given, rng = random.new(seed)
+  lowest
+}
+
+test "every count and the verdict match the model, in any order" (scene: Scene, seed: u8) {
+  visible = visible_places(scene)
+  if visible.is_empty() {
+    expect input.parse_outline(scene.outline_file()) fails input.Mistake { line: none, .. }
+    return
+  }
+
+  trials = List.filled_by(scene.bits + 1, i => draw(scene, visible, scene.bits - i).trial())
+  var shuffled = scene.mesh(), rng = random.new(seed)
   rng.shuffle(edit shuffled)
-  outline = input.parse_outline(outline_text(scene.visible_area()))
-  for mesh in [given, shuffled] {
-    found = sweep.run(outline, read_mesh(mesh).triangles, 3, 0)
+  outline = input.parse_outline(scene.outline_file())
+  for mesh in [scene.mesh(), shuffled] {
+    triangles = input.parse_mesh(mesh_file(mesh, scene.bits)).triangles
+    found = sweep.run(outline, triangles, scene.bits, 0)
     expect found.trials == trials
-    expect found.lowest_clean == lowest
+    expect found.lowest_clean == lowest_clean(trials)
   }
 }
 
-type Coarse = Int where 0 <= it <= 3
+test "the map and the triangles that are named match the model" (scene: Scene, pick: Precision) {
+  // The test above expects such an outline to be refused.
+  visible = visible_places(scene)
+  if visible.is_empty() { return }
 
-test "the map and the triangles that are named match the model" (scene: Scene, bits: Coarse) {
-  given = scene.mesh()
-  mesh = given.map(shape => at_precision(shape, bits))
-  map = states(mesh, scene.visible_area())
-
-  triangles = read_mesh(given).triangles
-  rendering = trial.render(input.parse_outline(outline_text(scene.visible_area())), triangles, bits)
-  expect rendering.map.rows == map
+  drawing = draw(scene, visible, pick % (scene.bits + 1))
+  Drawing { bits, given, mesh, .. } = drawing
+  triangles = input.parse_mesh(mesh_file(given, scene.bits)).triangles
+  rendering = trial.render(input.parse_outline(scene.outline_file()), triangles, bits)
+  expect rendering.map.rows == drawing.rows
 
   findings = blame.find(triangles, rendering)
-  places = List.filled_by(side * side, i => (i % side, i / side))
   for number, shape in mesh {
     offenses = findings.filter(each => each.triangle == number).map(each => each.offense)
-    expect offenses.has(:flips) == (turn(shape) == backward(given))
+    expect offenses.has(:flips) == drawing.is_backward(shape)
 
-    doubled = places.filter(((x, y)) => map[y][x] == :doubled and contains(shape, x, y))
+    doubled = drawing.doubled.filter(place => contains(shape, place))
     expect offenses.first_where(offense => offense is :overlaps(_))
       == doubled.first().map(((column, row)) => {
         blame.Offense.overlaps(blame.Samples { count: doubled.size, column, row })
@@ -174,12 +165,12 @@ test "the map and the triangles that are named match the model" (scene: Scene, b
 
   // Someone is blamed for a crack that's next to a covered sample, or that rounding opened.
   // A map with no other crack shows that it's for this one.
-  for (x, y) in places.filter(((x, y)) => map[y][x] == :cracked) {
-    neighbors = places.filter(other => (other.0 - x).abs() <= 1 and (other.1 - y).abs() <= 1)
-    has_culprit = given.any(shape => contains(shape, x, y))
-      or neighbors.any(other => mesh.any(shape => contains(shape, other.0, other.1)))
+  for (x, y) in drawing.cracked {
+    neighbors = List.filled_by(9, i => (x + i % 3 - 1, y + i / 3 - 1))
+    has_culprit = given.any(shape => contains(shape, (x, y)))
+      or neighbors.any(other => mesh.any(shape => contains(shape, other)))
     var alone = copy rendering
-    alone.map.rows = List.filled(side, List.filled(side, State.clean))
+    alone.map.rows = List.filled(scene.height, List.filled(scene.width, State.clean))
     alone.map.rows[y][x] = :cracked
     if has_culprit {
       expect blame.find(triangles, alone).any(each => each.offense != :flips)
