@@ -1,5 +1,7 @@
 // These tests run the real main on a simulated machine.
 import server/scenarios { CommandResult, read_file_bytes, run_command, start_command, write_file }
+import ./model
+import ./scenes { Precision, Scene, mesh_file }
 
 const junction_mesh: [u8] = embed "../examples/t-junction.mesh"
 const junction_outline: [u8] = embed "../examples/t-junction.outline"
@@ -42,6 +44,27 @@ test "the whole report on a T-junction" with scenarios {
     """
   with_tool(() => {
     expect run_command("mesh outline") == CommandResult { exit_code: 1, stdout: expected }
+  })
+}
+
+test "the whole report and the exit code match the model" (
+  scene: Scene,
+  low: Precision?,
+  pick: Precision?,
+) with scenarios {
+  down_to = (low else 0) % (scene.bits + 1)
+  explain = pick.map(n => down_to + n % (scene.bits - down_to + 1))
+  var command = "mesh outline"
+  if low is not none { command.add(" --down-to {down_to}") }
+  if explain is some(bits) { command.add(" --explain {bits}") }
+
+  with_tool(() => {
+    write_file("mesh", mesh_file(scene.mesh(), scene.bits))
+    write_file("outline", scene.outline_file())
+    result = run_command(command)
+    (exit_code, report) = model.expected_run(scene, down_to, explain)
+    expect result.stdout == report
+    expect result.exit_code == exit_code
   })
 }
 

@@ -121,6 +121,114 @@ fn lowest_clean(trials: [Trial]) -> Int? {
   lowest
 }
 
+// Whether a triangle on the other side shares the edge from a to b. `third` is on this side.
+fn is_shared(a: Spot, b: Spot, third: Spot, mesh: [Shape]) -> Bool {
+  mesh.any(other => {
+    other.has(a) and other.has(b) and other.any(far => turn([a, b, far]) == -turn([a, b, third]))
+  })
+}
+
+// Whether the edge from a to b touches the square that reaches a pixel each way from a sample.
+fn is_near(a: Spot, b: Spot, place: Place) -> Bool {
+  (left, top) = center((place.0 - 1, place.1 - 1))
+  (right, bottom) = center((place.0 + 1, place.1 + 1))
+  square = [(left, top), (right, top), (right, bottom), (left, bottom)]
+  square.sum(corner => turn([a, b, corner])).abs() < 4
+    and min(a.0, b.0) <= right
+    and left <= max(a.0, b.0)
+    and min(a.1, b.1) <= bottom
+    and top <= max(a.1, b.1)
+}
+
+// Adds a line about some samples, if there are any.
+fn mention(edit lines: List<Text>, deed: Str, kind: Str, places: [Place]) {
+  (x, y) = places.first() else return
+  if places.size == 1 {
+    lines.push("{deed} 1 {kind} sample, at ({x}, {y})")
+  } else {
+    lines.push("{deed} {places.size} {kind} samples, the first at ({x}, {y})")
+  }
+}
+
+// What the report should say of triangle n.
+fn Drawing.deeds(self, n: Int) -> List<Text> {
+  shape = @mesh[n]
+  var lines = List<Text>()
+  if @is_backward(shape) { lines.push("is flipped") }
+  mention(edit lines, "covers", "doubled", @doubled.filter(place => contains(shape, place)))
+  if turn(shape) == 0 {
+    lost = @cracked.filter(place => contains(@given[n], place))
+    mention(edit lines, "collapses and leaves", "cracked", lost)
+    return lines
+  }
+
+  for i in 0..3 {
+    (a, b, third) = (shape[i], shape[(i + 1) % 3], shape[(i + 2) % 3])
+    if is_shared(a, b, third, @mesh) { continue }
+    beside = @cracked.filter(place => side(a, b, place) == -turn(shape) and is_near(a, b, place))
+    edge = "{3 * n + i}-{3 * n + (i + 1) % 3}"
+    mention(edit lines, "has an open edge {edge} beside", "cracked", beside)
+  }
+
+  lines
+}
+
+fn counted(count: Int, noun: Str) -> Text {
+  if count == 1 { "1 {noun}" } else { "{count} {noun}s" }
+}
+
+table letter(state: State) -> Str {
+  :hidden  => " "
+  :clean   => "."
+  :cracked => "C"
+  :doubled => "D"
+}
+
+// The middle of the report: the map, and the triangles responsible.
+fn Drawing.explanation(self) -> Text {
+  bits = counted(@bits, "bit")
+  visible = @rows.join([]).count(state => state != :hidden)
+  border = "+{"-".repeat(@rows[0].size)}+\n"
+  var text = "Fault map at {bits} ({counted(visible, "visible sample")})\n{border}"
+  for row in @rows { text.add("|{row.map(letter).join("")}|\n") }
+  text.add("{border}One character for each pixel: . clean, C cracked, D doubled\n\n")
+
+  var culprits = ""
+  for n in 0..@mesh.size {
+    for deed in @deeds(n) {
+      culprits.add("  triangle {n} ({3 * n} {3 * n + 1} {3 * n + 2}) {deed}\n")
+    }
+  }
+
+  if culprits.is_empty() { culprits = "  none\n" }
+  "{text}Triangles responsible at {bits}\n{culprits}"
+}
+
+// The exit code and all that's printed, for main.tests.
+pub fn expected_run(scene: Scene, down_to: Int, explain: Int?) -> (u8, Text) {
+  visible = visible_places(scene)
+  if visible.is_empty() { return (2, "") }
+
+  trials =
+    List.filled_by(scene.bits - down_to + 1, i => draw(scene, visible, scene.bits - i).trial())
+  var text = "bits      cracked      doubled      flipped    collapsed  result\n"
+  for each in trials {
+    text.add("{each.bits}".pad_start(4))
+    for count in [each.cracked, each.doubled, each.flipped, each.collapsed] {
+      text.add("{count}".pad_start(13))
+    }
+
+    text.add(if has_faults(each) { "  FAIL\n" } else { "  pass\n" })
+  }
+
+  explained = explain else trials.first_where(has_faults)?.bits else down_to
+  text.add("\n{draw(scene, visible, explained).explanation()}\n")
+  verdict = lowest_clean(trials).map(bits => counted(bits, "bit"))
+    else "none, since the mesh fails as given"
+  text.add("Lowest tested precision that stays clean: {verdict}\n")
+  (if trials.any(has_faults) { 1 } else { 0 }, text)
+}
+
 test "every count and the verdict match the model, in any order" (scene: Scene, seed: u8) {
   visible = visible_places(scene)
   if visible.is_empty() {
