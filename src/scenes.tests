@@ -44,6 +44,11 @@ const lens_corners: [(Int, Int); 13] = [
   (1, 3),
 ]
 
+// Moves each point by up to an eighth of a pixel, halved `depth` times. Points that only just miss
+// a tie are what tell one fine precision from the next.
+pub data Noise { seed: u8, depth: Depth }
+pub type Depth = Int where 0 <= it <= 29
+
 // A grid of 3 by 3 bent cells, with a few defects, behind a window.
 pub data Scene {
   width: Pixels,
@@ -55,14 +60,16 @@ pub data Scene {
   window: Window,
   window_bits: Precision,
   is_window_backward: Bool,
-  noise: u8?,  // a seed for the bits below an eighth of a pixel, which are otherwise 0
+  noise: Noise?,
 }
 
 // Takes points that are given in eighths of a pixel.
 fn Scene.place(self, points: [(Int, Int)]) -> List<Spot> {
   spots = points.map(((x, y)) => (x * eighth, y * eighth))
-  var rng = random.new(@noise else return spots)
-  spots.map(((x, y)) => (x + rng.below(eighth), y + rng.below(eighth)))
+  noise = @noise else return spots
+  reach = eighth >> noise.depth
+  var rng = random.new(noise.seed)
+  spots.map(((x, y)) => (x + rng.between(-reach, reach), y + rng.between(-reach, reach)))
 }
 
 // Drops the bits that a file of some precision can't hold.
