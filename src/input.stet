@@ -1,6 +1,6 @@
 // Reads the mesh file and the outline file. README.md describes them.
 import ./geometry { Point, Triangle, max_bits, max_reach }
-import ./outline { Outline }
+import ./outline { Outline, is_visible }
 import ./precision { Bits, coordinate }
 import ./raster { Display, Side, max_side }
 
@@ -85,6 +85,13 @@ pub fn parse_mesh(contents: [u8]) -> Mesh {
 }
 
 pub fn parse_outline(contents: [u8]) -> Outline {
+  // No mesh can pass just because there's nothing to look at.
+  claim if succeeds {
+    any row in 0..result.display.height {
+      any column in 0..result.display.width { is_visible(result, column, row) }
+    }
+  }
+
   var bits: Bits? = none, display: Display? = none, corners = List<Point>()
   for_each_statement(contents, (keyword, numbers) => match keyword {
     "display" => display = parse_display(numbers, display)
@@ -96,7 +103,6 @@ pub fn parse_outline(contents: [u8]) -> Outline {
   area = Outline(display else refuse("there's no display line"), corners)
   if corners.size < 3 { refuse("an outline needs at least 3 corners") }
 
-  // With nothing to look at, any mesh would pass.
   if not area.shows_anything() { refuse("no sample of the display is inside the outline") }
   area
 }

@@ -1,4 +1,5 @@
 import ./fixtures { all_visible, triangle }
+import ./scenes { Scene, mesh_file }
 
 const three_vertices = "bits 2\nvertex 0 0\nvertex 8 -1\nvertex 3 8\n"
 
@@ -40,6 +41,7 @@ test "a mesh has to give its precision first" {
     message: "a bits line has to come before the first vertex",
   }
 
+  expect parse_mesh(each("bits", "bits 2 2")) fails Mistake { line: 1, message: "expected bits N" }
   expect parse_mesh(each("bits 33", "bits -1")) fails Mistake {
     line: 1,
     message: "bits has to be from 0 to 32",
@@ -60,4 +62,56 @@ test "a wrong outline is refused" {
     ("display 4 4\n{corners}corner 10 20", none, "no sample of the display is inside the outline"),
   )
   expect parse_outline(text) fails Mistake { line, message: reason }
+}
+
+// Each of these spoils any line of either file.
+type Slip = misspell | drop_keyword | drop_number | add_number | add_word | fraction | out_of_range
+
+fn spoiled(line: Str, slip: Slip, pick: u8) -> Text {
+  var words = line.words().map(word => "{word}")
+  at = 1 + pick % (words.size - 1)
+  match slip {
+    :misspell => words[0].add("s")
+    :drop_keyword => _ = words.remove(0)
+    :drop_number => _ = words.remove(at)
+    :add_number => words.insert(at, "1")
+    :add_word => words.push("end")
+    :fraction => words[at].add(".5")
+    :out_of_range => words[at] = "{(1 << 52) + 1}"
+  }
+
+  words.join(" ")
+}
+
+// Returns the number of the line that it spoiled, and the new file.
+fn with_slip(file: Str, place: u16, slip: Slip, pick: u8) -> (Int, Text) {
+  var lines = file.lines().map(line => "{line}")
+  at = place % lines.size
+  lines[at] = spoiled(lines[at], slip, pick)
+  (at + 1, lines.join("\n"))
+}
+
+test "a slip on any line is refused there" (scene: Scene, place: u16, slip: Slip, pick: u8) {
+  (mesh_line, mesh) = with_slip(mesh_file(scene.mesh(), scene.bits), place, slip, pick)
+  expect parse_mesh(mesh) fails Mistake { line: mesh_line, .. }
+
+  (outline_line, area) = with_slip(scene.outline_file(), place, slip, pick)
+  expect parse_outline(area) fails Mistake { line: outline_line, .. }
+}
+
+test "an outline's precision comes once, before its corners" {
+  expect parse_outline("display 4 4\ncorner 0 0\nbits 0") fails Mistake {
+    line: 2,
+    message: "a bits line has to come before the first corner",
+  }
+
+  expect parse_outline("bits 0\ncorner 0 0\nbits 1") fails Mistake {
+    line: 3,
+    message: "there's already a bits line",
+  }
+}
+
+test "each of a triangle's corners has to be a vertex above it" {
+  corners = each("3 1 2", "0 3 2", "0 1 3")
+  expect parse_mesh("{three_vertices}triangle {corners}\nvertex 1 1") fails Mistake { line: 5, .. }
 }

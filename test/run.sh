@@ -28,5 +28,13 @@ expect_exit 0 "$PROGRAM" "$examples/t-junction.mesh" "$examples/t-junction.outli
 expect_exit 2 "$PROGRAM" missing "$examples/t-junction.outline"
 expect_text err 'no such file or folder'
 
+# A clean mesh whose report is lost doesn't count as a pass.
+to_full_disk() { "$@" > /dev/full; }
+if [ -c /dev/full ]; then
+  expect_exit 3 to_full_disk \
+    "$PROGRAM" "$examples/t-junction.mesh" "$examples/t-junction.outline" --down-to 1
+  expect_text err 'the report is incomplete'
+fi
+
 expect_exit 0 "$PROGRAM" --help
 expect_text out usage
