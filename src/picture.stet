@@ -77,7 +77,19 @@ fn tint_tiles(rendering: Rendering) -> Tiles {
   tiles
 }
 
+// Whether the pixels in the two inks for faults are just the samples that have those faults.
+spec fn marks_faults(inks: [List<u8>], rows: [List<State>]) -> Bool {
+  inks.size == rows.size and every row in 0..rows.size {
+    inks[row].size == rows[row].size and every column in 0..rows[row].size {
+      (inks[row][column] == Ink.cracked.index()) == (rows[row][column] == :cracked)
+        and (inks[row][column] == Ink.doubled.index()) == (rows[row][column] == :doubled)
+    }
+  }
+}
+
 fn ink_rows(rendering: Rendering) -> List<List<u8>> {
+  claim marks_faults(result, rendering.map.rows)
+
   tiles = tint_tiles(rendering)
   rows = rendering.map.rows
   var inks = List.filled_by(rows.size, row => List.filled_by(rows[row].size, column => {
@@ -90,6 +102,15 @@ fn ink_rows(rendering: Rendering) -> List<List<u8>> {
 
 // Draws a triangle's top and left edges. Its neighbors draw the others.
 fn trace_edges(edit inks: List<List<u8>>, triangle: Triangle, display: Display) {
+  // It draws only over clean samples.
+  claim inks.size == (old inks).size and every row in 0..inks.size {
+    inks[row].size == (old inks)[row].size and every column in 0..inks[row].size {
+      before = (old inks)[row][column]
+      inks[row][column] == before
+        or (before == Ink.clean.index() and inks[row][column] == Ink.mesh_line.index())
+    }
+  }
+
   rows = rows_of(triangle, display)
   var above = Span { from: 0, to: 0 }
   for row in rows.from..rows.to {

@@ -27,3 +27,7 @@ test "the mesh is drawn over clean samples" {
   )
   expect lines == ["####", "##..", "#.#.", "#..#"]
 }
+
+test "no two inks have the same color" {
+  expect Set.of(Ink.all.map(each => each.color)).size == Ink.all.size
+}
