@@ -150,6 +150,20 @@ test "--map saves a picture, and changes nothing in the report" with scenarios {
   })
 }
 
+test "the picture is of the precision that the report explains" with scenarios {
+  with_tool(() => {
+    // This doubles a sample as given, and has cracks too at whole pixels.
+    write_file("folded", concat([junction_mesh, "vertex 6 0\nvertex 0 6\ntriangle 0 6 5\n"]))
+    expect run_command("folded outline --map default.png").stdout.contains("Fault map at 2 bits")
+    for bits in [0, 2] {
+      expect run_command("folded outline --explain {bits} --map {bits}.png").exit_code == 1
+    }
+
+    expect read_file_bytes("default.png") == read_file_bytes("2.png")
+    expect read_file_bytes("default.png") != read_file_bytes("0.png")
+  })
+}
+
 test "--map never overwrites an input, and says when it can't save" with scenarios {
   with_tool(() => {
     expect run_command("mesh outline --map ./mesh") == refusal("--map would overwrite mesh")

@@ -31,3 +31,45 @@ test "the mesh is drawn over clean samples" {
 test "no two inks have the same color" {
   expect Set.of(Ink.all.map(each => each.color)).size == Ink.all.size
 }
+
+// The last tiles of a display that's 97 by 5 are cut short, across and down.
+type Column = Int where 93 <= it <= 96
+type Row = Int where 0 <= it <= 4
+type Fault = crack | double
+
+test "a tile is tinted for the gravest thing in it" (
+  faults: List<(Column, Row, Fault)>,
+  has_flip: Bool,
+) {
+  var rendering = trial.render(all_visible(97, 5), [], 0)
+  rendering.map.rows = List.filled(5, List.filled(97, State.hidden))
+  edit rows = rendering.map.rows
+  for (x, y, fault) in faults {
+    rows[y][x] = if fault == :crack { :cracked } else { :doubled }
+  }
+
+  corners: List<(Int, Int)> = if has_flip { [(93, 0), (94, 4), (96, 2)] } else { [] }
+  if has_flip {
+    rendering.triangles.push(triangle((372, 0), (376, 16), (384, 8)))
+  }
+
+  inks = ink_rows(rendering)
+  for row, states in rendering.map.rows {
+    for column, state in states {
+      if state != :hidden { continue }
+      tile = rendering.map.rows[row / 2 * 2..].first_items(2)
+        .flat_map(each => copy each[column / 2 * 2..].first_items(2))
+      expected: Ink = if corners.any(((x, y)) => x / 2 == column / 2 and y / 2 == row / 2) {
+        :near_flip
+      } else if tile.has(:cracked) {
+        :near_crack
+      } else if tile.has(:doubled) {
+        :near_double
+      } else {
+        :hidden
+      }
+
+      expect Ink.all[inks[row][column]] == expected
+    }
+  }
+}
