@@ -89,23 +89,6 @@ proof fn covers_only_its_own_rows(triangle: Triangle, point: Point) {
 
   // A covered point is a weighted average of the corners.
   edge_tests_are_weights(a, b, c, point)
-  weighted_offsets(
-    cross(b, c, point),
-    cross(c, a, point),
-    cross(a, b, point),
-    a.y - point.y,
-    b.y - point.y,
-    c.y - point.y,
-  )
-}
-
-// If weights of one sign balance three offsets, the offsets aren't all on one side of zero.
-proof fn weighted_offsets(u: Int, v: Int, w: Int, a: Int, b: Int, c: Int) {
-  claim if u * a + v * b + w * c == 0
-      and u + v + w != 0
-      and ((u >= 0 and v >= 0 and w >= 0) or (u <= 0 and v <= 0 and w <= 0)) {
-    min(a, min(b, c)) <= 0 <= max(a, max(b, c))
-  }
 }
 
 // The columns of a row whose samples a triangle covers.
