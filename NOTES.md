@@ -20,6 +20,8 @@
 5. The fault map shows what really happens at each sample, and never hides a faulty one.
 6. Every triangle that flips or doubles a sample is named, and so are those that border a crack.
 7. A file with a mistake in it is refused, and never gets a verdict.
+8. A sample on the hub of a closed fan with no flip, which goes around once, has exactly one owner.
+9. A check exits with 0 only if every tested precision passes, so a lucky last one isn't enough.
 
 ## Other rules
 - Each precision is rounded from the given mesh, and never from the precision before it.
@@ -32,7 +34,7 @@
   still covers its samples.
 - Every triangle over a doubled sample is named. For a crack, a triangle is named if the crack is
   within a pixel of one of its open edges, on the outer side, or if it collapsed where the crack is.
-  A crack that's far from every triangle has nobody named.
+  A crack that's far from every triangle has nobody named. A flat triangle closes no edge.
 - In a shrunken text map, one faulty sample marks its whole block. Flips are listed, and aren't on
   the text map. In the picture, a flipped triangle's corners are marked only if they're on the display.
 - `--down-to` or `--explain` is refused if it's finer than the mesh, `--explain` if it's coarser than

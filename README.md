@@ -73,28 +73,54 @@ for which that's a top or a left edge, as in Direct3D.
 ## What's proved
 
 For every mesh and outline, once they've been read:
+
+**Coverage**
+- Samples are at the centers of pixels. A triangle covers what's inside it and nothing outside, and
+  a tie goes to its top and left edges.
 - A sample on an edge shared by two properly adjoining triangles belongs to exactly one of them, and
-  no sample belongs to both. At the edge's two ends, where other triangles meet, only the second
-  part is proved.
-- Ties aside, a triangle covers what's inside it and nothing else.
-- Rounding takes a coordinate to the nearest step, and a tie to the even one.
+  no sample belongs to both.
+- A sample on the hub of a closed fan belongs to exactly one of its triangles, if none is flipped
+  and the rim goes around the hub once. Some of them may have collapsed. For a vertex on the mesh's
+  border or at a T-junction there's no such promise, and the fault map says what happens.
+- The outline is the closed loop through its corners, and a sample is visible if that winds around
+  it. A triangle, taken as an outline, winds around just the samples that it covers.
+- Rounding takes each corner of each triangle to the nearest step, and a tie to the even one.
 - The fault map that's worked out has the true state of every sample: hidden, clean, cracked or
   doubled.
+
+**The verdict**
+- The mesh's winding is that of most of its given triangles, and clockwise on a tie.
 - A precision passes if every visible sample is covered once and no triangle turns against the
   mesh's winding, and only then.
 - The precision that's found to stay clean passes, and so does every finer one. The next one down
   fails or wasn't tested. There's no such precision only if the mesh fails as given.
 - The order of the triangles changes neither which precisions pass nor the lowest that stays clean.
+- When a check exits with 0 or 1, both of the named files were accepted, the code is 0 exactly if
+  every tested precision passes, and the report ends with the right verdict. When it exits with 2
+  over a file, it has printed no report. That good files get a verdict at all is only tested.
+- An outline that's accepted has a visible sample.
+
+**Who is responsible**
+- At a given precision, a triangle is found responsible exactly if it's flipped, covers a doubled
+  sample, collapsed where a crack is, or has an open edge with a crack outside it and within a
+  pixel. Such an edge is identified by the right corners. src/guilt.stet has the rule. Printing
+  these findings is only tested, and so is that the rule leaves no bordered crack unexplained.
+- The picture's pixels get the inks for a crack and a doubled sample at just the samples that have
+  those faults. Writing them as a PNG is only tested.
+
+The proofs are about runs that finish. Overflow and indexes are checked at run time wherever the
+compiler hasn't ruled a mistake out.
 
 ## What's only tested
 
-- Against a slow model that shares no code, on generated meshes: that samples are at the centers of
-  pixels, that ties go to the top and left, that each corner is rounded, which winding a mesh has,
-  the counts in the table, that just the triangles that flip or double a sample are named for it,
-  and that some triangle is named for each crack that rounding opened or that's next to a covered
-  sample.
-- By examples: which edges are named for a crack, reading the files and joining the outline's
-  corners, the printed report and its map, the PNG, and the exit codes.
+- Against a slow model that shares no code, on generated scenes: the whole printed report and the
+  exit code, with any `--down-to` and `--explain`. That covers reading good files, the counts in the
+  table, the map, and each triangle's line with its vertices and samples. The scenes have about 18
+  triangles that wind either way, from 0 to 32 bits, a display of up to 12 by 12, and an outline
+  that's a wedge or a lens with a notch.
+- On the same scenes: that some triangle is named for each crack that rounding opened or that's next
+  to a covered sample, and that a slip on any line of either file is refused at that line.
+- On generated maps: that a shrunken text map hides no fault, and how the picture's tiles are tinted.
+- By examples: the messages for bad input, exit code 3, that `--map` spares the inputs, which
+  precision the picture shows, and the PNG's encoding.
 - A script runs the largest display, and a mesh of half a million triangles.
-
-Overflow and indexes are checked at run time wherever the compiler hasn't ruled a mistake out.
