@@ -19,6 +19,16 @@ test "comments, blank lines, tabs, CR LF and a byte-order mark are allowed" {
   expect parse_mesh("{untidy}triangle 0 1 2") == parse_mesh("{three_vertices}triangle 0 1 2")
 }
 
+const lone_cr = "a line has to end with LF or CR LF, and not with CR alone"
+
+test "a comment that ends with CR alone doesn't swallow the lines after it" {
+  mesh = "bits 0 # whole pixels\rvertex 0 0\rvertex 4 0\rvertex 0 4\rtriangle 0 1 2\r"
+  expect parse_mesh(mesh) fails Mistake { line: 1, message: lone_cr }
+
+  square = "display 4 4\nbits 0\ncorner 0 0\ncorner 4 0\ncorner 4 4 # right\rcorner 0 4\n"
+  expect parse_outline(square) fails Mistake { line: 5, message: lone_cr }
+}
+
 test "a wrong line of a mesh is refused" {
   (line, reason) = each(
     ("triangle 0 1 3", "there's no vertex 3 above this line (the first is 0)"),
