@@ -109,6 +109,50 @@ test "a slip on any line is refused there" (scene: Scene, place: u16, slip: Slip
   expect parse_outline(area) fails Mistake { line: outline_line, .. }
 }
 
+table Remark | suffix: Str {
+  absent     | ""
+  empty      | "#"
+  words      | " # left eye # top"
+  statement  | "\t#bits 3"
+}
+
+table Ending | suffix: Str {
+  lf         | "\n"
+  cr_lf      | "\r\n"
+  cr_cr_lf   | "\r\r\n"  // CR LF that has been converted once too often
+  cr         | "\r"
+}
+
+// Ends the first lines of a file in these styles. Also returns the first line, if there is one,
+// that has only a CR between it and the next.
+fn restyled(file: Str, styles: [(Remark, Ending)]) -> (Text, Int?) {
+  var text = "", run_on: Int? = none
+  lines = file.lines()
+  for at, line in lines {
+    (remark, ending) = styles.get(at) else (Remark.absent, Ending.lf)
+    text.add("{line}{remark.suffix}{ending.suffix}")
+    if ending == :cr and at + 1 < lines.size and run_on is none { run_on = at + 1 }
+  }
+
+  (text, run_on)
+}
+
+test "whatever its comments and line endings, a file is read in full or refused" (
+  styles: List<(Remark, Ending)>,
+) {
+  plain_mesh = "{three_vertices}triangle 0 1 2\ntriangle 2 1 0\n"
+  match restyled(plain_mesh, styles) {
+    (text, none) => expect parse_mesh(text) == parse_mesh(plain_mesh)
+    (text, line) => expect parse_mesh(text) fails Mistake { line, message: lone_cr }
+  }
+
+  plain_outline = "display 3 2\nbits 0\ncorner 0 0\ncorner 3 0\ncorner 3 2\ncorner 0 2\n"
+  match restyled(plain_outline, styles) {
+    (text, none) => expect parse_outline(text) == all_visible(3, 2)
+    (text, line) => expect parse_outline(text) fails Mistake { line, message: lone_cr }
+  }
+}
+
 test "an outline's precision comes once, before its corners" {
   expect parse_outline("display 4 4\ncorner 0 0\nbits 0") fails Mistake {
     line: 2,
