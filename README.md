@@ -50,8 +50,9 @@ couldn't be written. So `--down-to 4` checks in a build that a mesh stays clean 
 
 ## The files
 
-Both are text, and `#` starts a comment. A coordinate is an integer that counts steps of the file's
-own precision, from the display's top left corner, with y growing downward.
+Both are text, with lines that end in LF or CR LF, and `#` starts a comment. A coordinate is an
+integer that counts steps of the file's own precision, from the display's top left corner, with y
+growing downward.
 
 | Mesh | |
 |-|-|
@@ -120,6 +121,7 @@ compiler hasn't ruled a mistake out.
   that's a wedge or a lens with a notch.
 - On the same scenes: that some triangle is named for each crack that rounding opened or that's next
   to a covered sample, and that a slip on any line of either file is refused at that line.
+- With generated comments and line endings: that a file is read in full, or else refused.
 - On generated maps: that a shrunken text map hides no fault, and how the picture's tiles are tinted.
 - By examples: the messages for bad input, exit code 3, that `--map` spares the inputs, which
   precision the picture shows, and the PNG's encoding.

@@ -18,6 +18,15 @@ fn for_each_statement(contents: [u8], handle: fn([u8], [Int]) fails Mistake) {
   var line_number = 0
   for line in (contents.strip_prefix("\u{feff}") else contents).split('\n') {
     line_number += 1
+
+    // An editor shows a new line there, which a comment would swallow.
+    if line.trim().has('\r') {
+      fail Mistake {
+        line: line_number,
+        message: "a line has to end with LF or CR LF, and not with CR alone",
+      }
+    }
+
     words = line.cut('#').0.words().list()
     keyword = words.first() else continue
     handle(keyword, parse_numbers(words[1..])) catch mistake {
