@@ -20,6 +20,17 @@ test "a flip is marked at those of its corners that are on the display" {
     == [:mesh_line, :mesh_line, :near_flip, :near_flip, :mesh_line]
 }
 
+test "a flip shows even if its corners are on the display's far borders, or beyond them" {
+  (near, far) = each((0, 16), (-8, 24))
+  mesh = [
+    triangle((near, near), (far, near), (near, far)),
+    triangle((far, near), (near, far), (far, far)),
+  ]
+  marks = ink_rows(trial.render(all_visible(4, 4), mesh, 0))
+    .map(row => row.map(index => if index == Ink.near_flip.index() { "F" } else { "." }).join(""))
+  expect marks == ["...F", "....", "....", "F..F"]
+}
+
 test "the mesh is drawn over clean samples" {
   rows = ink_rows(trial.render(all_visible(4, 4), rectangle(0, 0, 16, 16), 0))
   lines = rows.map(
