@@ -1,8 +1,8 @@
 // Draws a fault map as a picture, with one pixel for each sample.
 //
 // One pixel is hard to spot in a large picture, so the tile around each fault is tinted too.
-import ./fault_map { State }
-import ./geometry { Triangle, pixel }
+import ./fault_map { State, fits }
+import ./geometry { Point, Triangle, pixel }
 import ./png { Color }
 import ./raster { Display, Span, columns_of, rows_of }
 import ./trial { Rendering, is_flipped }
@@ -87,8 +87,39 @@ spec fn marks_faults(inks: [List<u8>], rows: [List<State>]) -> Bool {
   }
 }
 
+// Whether a coordinate is in this column or row, or else is beyond it and off the display.
+spec fn is_nearest(position: Int, coordinate: Int, side: Int) -> Bool {
+  (position == 0 or position * pixel <= coordinate)
+    and (position == side - 1 or coordinate < (position + 1) * pixel)
+}
+
+spec fn is_at_a_corner(corners: [Point], display: Display, column: Int, row: Int) -> Bool {
+  any corner in corners {
+    is_nearest(column, corner.x, display.width) and is_nearest(row, corner.y, display.height)
+  }
+}
+
+// Whether a pixel is the nearest to a corner of one of these triangles that's flipped.
+spec fn is_at_a_flip(triangles: [Triangle], rendering: Rendering, column: Int, row: Int) -> Bool {
+  any triangle in triangles {
+    is_flipped(triangle, rendering.winding)
+      and is_at_a_corner([triangle.a, triangle.b, triangle.c], rendering.map.display, column, row)
+  }
+}
+
 fn ink_rows(rendering: Rendering) -> List<List<u8>> {
   claim marks_faults(result, rendering.map.rows)
+
+  // A mesh with a flip never looks clean, wherever the flip is.
+  claim if fits(rendering.map.rows, rendering.map.display) {
+    every row in 0..rendering.map.display.height {
+      every column in 0..rendering.map.display.width {
+        if is_at_a_flip(rendering.triangles, rendering, column, row) {
+          [Ink.near_flip.index(), Ink.cracked.index(), Ink.doubled.index()].has(result[row][column])
+        }
+      }
+    }
+  }
 
   tiles = tint_tiles(rendering)
   rows = rendering.map.rows
