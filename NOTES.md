@@ -18,6 +18,7 @@
 4. The precision that I'm told stays clean passes, so does every finer one, and the next one down
    doesn't, or wasn't tested.
 5. The fault map shows what really happens at each sample, and never hides a faulty one.
+   The picture of a mesh with a flip never looks clean.
 6. Every triangle that flips or doubles a sample is named, and so are those that border a crack.
 7. A file with a mistake in it is refused, and never gets a verdict.
 8. A sample on the hub of a closed fan with no flip, which goes around once, has exactly one owner.
@@ -36,7 +37,8 @@
   within a pixel of one of its open edges, on the outer side, or if it collapsed where the crack is.
   A crack that's far from every triangle has nobody named. A flat triangle closes no edge.
 - In a shrunken text map, one faulty sample marks its whole block. Flips are listed, and aren't on
-  the text map. In the picture, a flipped triangle's corners are marked only if they're on the display.
+  the text map.
+- In the picture, a tile has one tint: that of a flip, or else a crack, or else a doubled sample.
 - `--down-to` or `--explain` is refused if it's finer than the mesh, `--explain` if it's coarser than
   `--down-to`, and `--map` if it names one of the inputs.
 - The spec gives no limits. Those in README.md keep the arithmetic exact and the map in memory.

@@ -43,7 +43,8 @@ edge is *open* if no triangle shares it from the other side, as at a T-junction 
     $ out/pixel-once examples/lens.mesh examples/lens.outline --explain 3 --map faults.png
 
 In the picture, a crack is a yellow pixel on a red tile, a doubled sample is a cyan pixel on a blue
-tile, and a flipped triangle has magenta tiles at its corners. The mesh is drawn in gray.
+tile, and a flipped triangle has magenta tiles at its corners. A corner that's off the display is
+marked at the nearest pixel, and a tile never paints over a faulty sample. The mesh is drawn in gray.
 
 It exits with 0 if every tested precision passes, 1 if any fails, 2 for bad input and 3 if output
 couldn't be written. So `--down-to 4` checks in a build that a mesh stays clean down to 4 bits.
@@ -107,7 +108,8 @@ For every mesh and outline, once they've been read:
   pixel. Such an edge is identified by the right corners. src/guilt.stet has the rule. Printing
   these findings is only tested, and so is that the rule leaves no bordered crack unexplained.
 - The picture's pixels get the inks for a crack and a doubled sample at just the samples that have
-  those faults. Writing them as a PNG is only tested.
+  those faults. The pixel nearest to each corner of a flipped triangle gets the ink for a flip,
+  unless it has one of those faults. Writing them as a PNG is only tested.
 
 The proofs are about runs that finish. Overflow and indexes are checked at run time wherever the
 compiler hasn't ruled a mistake out.

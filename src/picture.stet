@@ -2,9 +2,9 @@
 //
 // One pixel is hard to spot in a large picture, so the tile around each fault is tinted too.
 import ./fault_map { State, fits }
-import ./geometry { Point, Triangle, pixel }
+import ./geometry { Coordinate, Point, Triangle, pixel }
 import ./png { Color }
-import ./raster { Display, Span, columns_of, rows_of }
+import ./raster { Display, Side, Span, columns_of, rows_of }
 import ./trial { Rendering, is_flipped }
 
 const tiles_on_the_longer_side = 96
@@ -46,7 +46,25 @@ fn Tiles.mark(edit self, column: Int, row: Int, tint: Tint) {
   if Int(tint) > Int(@tints[at]) { @tints[at] = tint }
 }
 
+// The column or row that a coordinate is in, or the first or last one if it's off the display.
+fn nearest(coordinate: Coordinate, side: Side) -> Int {
+  coordinate.floor_div(pixel).clamp(0, side - 1)
+}
+
+// Whether the tile at each corner of these triangles is tinted, for those that are flipped.
+spec fn Tiles.shows_flips(self, triangles: [Triangle], rendering: Rendering) -> Bool {
+  every row in 0..rendering.map.display.height {
+    every column in 0..rendering.map.display.width {
+      if is_at_a_flip(triangles, rendering, column, row) {
+        @tints.get(@index(column, row)) == Tint.flipped
+      }
+    }
+  }
+}
+
 fn tint_tiles(rendering: Rendering) -> Tiles {
+  claim result.shows_flips(rendering.triangles, rendering)
+
   display = rendering.map.display
   size = max(display.width, display.height).ceil_div(tiles_on_the_longer_side)
   across = display.width.ceil_div(size)
@@ -64,13 +82,13 @@ fn tint_tiles(rendering: Rendering) -> Tiles {
   }
 
   // A flipped triangle is often too thin to cover a sample, so it's marked at its corners.
-  for triangle in rendering.triangles {
+  for at, triangle in rendering.triangles {
+    invariant tiles.size == size and tiles.across == across
+    invariant tiles.shows_flips(rendering.triangles[..at], rendering)
+
     if not is_flipped(triangle, rendering.winding) { continue }
     for corner in [triangle.a, triangle.b, triangle.c] {
-      (column, row) = (corner.x.floor_div(pixel), corner.y.floor_div(pixel))
-      if 0 <= column < display.width and 0 <= row < display.height {
-        tiles.mark(column, row, :flipped)
-      }
+      tiles.mark(nearest(corner.x, display.width), nearest(corner.y, display.height), :flipped)
     }
   }
 

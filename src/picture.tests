@@ -14,10 +14,10 @@ test "a faulty sample has its own color, and the rest of its tile is tinted" {
     == [:near_crack, :cracked, :mesh_line, :mesh_line, :doubled, :near_double, :mesh_line]
 }
 
-test "a flip is marked at those of its corners that are on the display" {
+test "a flip is marked at each corner, or as near to it as the display goes" {
   backward = triangle((8, 0), (16, -4), (-8, -4))
-  expect top_row(rectangle(0, 0, 400, 4) + [backward])[..5]
-    == [:mesh_line, :mesh_line, :near_flip, :near_flip, :mesh_line]
+  expect top_row(rectangle(0, 0, 400, 4) + [backward])[..7]
+    == [:near_flip, :near_flip, :near_flip, :near_flip, :near_flip, :near_flip, :mesh_line]
 }
 
 test "a flip shows even if its corners are on the display's far borders, or beyond them" {
