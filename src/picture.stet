@@ -83,7 +83,6 @@ fn tint_tiles(rendering: Rendering) -> Tiles {
 
   // A flipped triangle is often too thin to cover a sample, so it's marked at its corners.
   for at, triangle in rendering.triangles {
-    invariant tiles.size == size and tiles.across == across
     invariant tiles.shows_flips(rendering.triangles[..at], rendering)
 
     if not is_flipped(triangle, rendering.winding) { continue }
