@@ -1,12 +1,19 @@
 # Notes
 
 ## Open questions
+- **Should an outline that crosses itself be refused?** It's accepted. So a rectangle whose corners
+  are listed in reading order is a bow tie, half of the display goes unchecked, and a mesh with
+  cracks there passes. Refusing it would also refuse a traced outline with a tiny loop in it.
+- **Should the files say where they end?** They don't, so one that's cut short can't always be told
+  from a whole one. An outline that has lost corners checks less, and a bad mesh can pass. A count
+  or a last line would catch that, but every existing file would need it.
 - **What is the lowest precision that "stays clean"?** Rounding can be lucky, so 3 bits may pass
   where 4 bits fail. The answer given is the lowest that passes along with every finer one. A lucky
   pass below it shows in the table, and is never recommended.
 - **What does a triangle flip against?** Against the way that most of the given triangles wind
   (clockwise on a tie), and not against its own given shape. So a triangle that's backward in the
-  file already fails, and a mesh that mixes windings on purpose can't pass.
+  file already fails, and a mesh that mixes windings on purpose can't pass. A mesh that's
+  backward all over does pass, though hardware that culls would draw none of it.
 - **Does a triangle that collapses to no area fail a precision?** Not by itself. It hasn't flipped,
   and it covers nothing, so it only matters if it leaves a crack.
 - **How does the display's hardware round?** Taken to be to the nearest step, with ties to even.
@@ -20,7 +27,7 @@
 5. The fault map shows what really happens at each sample, and never hides a faulty one.
    The picture of a mesh with a flip never looks clean.
 6. Every triangle that flips or doubles a sample is named, and so are those that border a crack.
-7. A file with a mistake in it is refused, and never gets a verdict.
+7. A file that breaks the format is refused, and never gets a verdict. No line is silently lost.
 8. A sample on the hub of a closed fan with no flip, which goes around once, has exactly one owner.
 9. A check exits with 0 only if every tested precision passes, so a lucky last one isn't enough.
 

@@ -49,6 +49,9 @@ marked at the nearest pixel, and a tile never paints over a faulty sample. The m
 It exits with 0 if every tested precision passes, 1 if any fails, 2 for bad input and 3 if output
 couldn't be written. So `--down-to 4` checks in a build that a mesh stays clean down to 4 bits.
 
+The time grows with the area of all the triangles together. So a mesh whose vertices are in the
+wrong order, and whose triangles each span the display, can take minutes.
+
 ## The files
 
 Both are text, with lines that end in LF or CR LF, and `#` starts a comment. A coordinate is an
@@ -69,6 +72,9 @@ growing downward.
 
 Points may lie off the display, up to 1,048,576 pixels from the origin in x and in y.
 
+An outline that's cut short, or whose corners are out of order, may still be accepted, and then the
+wrong area is checked. So see that the map's shape and its count of visible samples are as you expect.
+
 Each pixel has one sample, at its center. A sample that's exactly on an edge goes to the triangle
 for which that's a top or a left edge, as in Direct3D.
 
@@ -79,8 +85,8 @@ For every mesh and outline, once they've been read:
 **Coverage**
 - Samples are at the centers of pixels. A triangle covers what's inside it and nothing outside, and
   a tie goes to its top and left edges.
-- A sample on an edge shared by two properly adjoining triangles belongs to exactly one of them, and
-  no sample belongs to both.
+- A sample on an edge shared by two properly adjoining triangles, between the edge's ends, belongs
+  to exactly one of them. No sample belongs to both.
 - A sample on the hub of a closed fan belongs to exactly one of its triangles, if none is flipped
   and the rim goes around the hub once. Some of them may have collapsed. For a vertex on the mesh's
   border or at a T-junction there's no such promise, and the fault map says what happens.
